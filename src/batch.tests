@@ -1,0 +1,28 @@
+type Key = List<u8> where 1 <= it.size <= 40
+
+fn Batch.sorted_keys(edit self) -> List<List<u8>> {
+  @sort()
+  List.filled_by(@keys.count(), index => copy @keys.key(index))
+}
+
+test "a batch holds exactly the keys in its window" (keys: List<Key>, window: Window) {
+  var batch = Batch.new(each(100, 300))
+  batch.start(window)
+  for key in keys { batch.offer(key) }
+
+  until = batch.window.until
+  expect batch.window.from == window.from
+  if window.until is some(planned) { expect until is some(end) and end <= planned }
+  expect batch.sorted_keys()
+    == keys.filter(key => key >= window.from and not (until is some(end) and key >= end)).sorted()
+}
+
+test "a batch ends up mostly full, whichever way its keys arrive" {
+  step = each(1, 19_999, 7_919)  // Rising, falling and scattered.
+  var batch = Batch.new(40_000)
+  for index in 0..20_000 { batch.offer(u32(index * step % 20_000).be_bytes()) }
+
+  held = batch.sorted_keys()
+  expect 800 <= held.size <= 1000
+  expect held == List.filled_by(held.size, index => copy u32(index).be_bytes()[..])
+}
