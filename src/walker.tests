@@ -1,0 +1,94 @@
+import file_details
+import io
+import system { FakeDisk }
+import unix
+
+fn sample_disk() -> FakeDisk {
+  var disk = FakeDisk.new()
+  for path in ["top/a", "top/b/c", "top/b/d/e", "elsewhere/f"] { disk.write_file(path, "12345") }
+  disk
+}
+
+with Fs, Disk, FileInfo, FileControl = sample_disk()
+
+const roomy = Limits { longest_path: 100, waiting: 100 }
+
+// Walks "top", and returns its entries and problems in order of path. `enters` is asked about each
+// folder.
+fn walk<E>(by: Field, limits: Limits, enters: fn(Str) -> Bool fails E | io.Error) -> List<Text> {
+  var walker = Walker.new(io.Folder.open_to_read("top"), by, limits)
+  var seen = List<Text>(), depth = 0
+  walker.start()
+  while walker.next() is some(step) {
+    path = walker.path.utf8_lossy()
+    match step {
+      :entry(_) => seen.push(path)
+      :folder => if enters(path) and walker.enter() { depth += 1 }
+      :left => depth -= 1
+      :problem(problem) => seen.push("{path}: {problem}")
+    }
+  }
+
+  expect depth == 0
+  seen.sorted()
+}
+
+test "it finds every entry, and follows no link" {
+  file_details.make_symlink("../elsewhere", "top/link")
+  expect walk(each(Field.all), roomy, _ => true) == ["a", "b", "b/c", "b/d", "b/d/e", "link"]
+}
+
+test "a folder that isn't entered is skipped" {
+  expect walk(:name, roomy, path => path != "b/d") == ["a", "b", "b/c", "b/d"]
+}
+
+test "a folder that can't be read is a problem" {
+  file_details.chmod("top/b/d", 0)
+  expect walk(:name, roomy, _ => true)
+    == ["a", "b", "b/c", "b/d", "b/d: unreadable(access is denied)"]
+}
+
+test "a failing read is a problem, and isn't taken for the end of the folder" {
+  FileInfo.read_names.answer_next(:failed(:other))
+  expect walk(:name, roomy, _ => true) == [": unreadable(the system reported an error)"]
+}
+
+test "what's over a limit is a problem" {
+  expect walk(:name, Limits { ..roomy, longest_path: 3 }, _ => true)
+    == ["a", "b", "b/c", "b/d", "b/d/e: too_deep"]
+  expect walk(:name, Limits { ..roomy, waiting: 1 }, _ => true) == ["a", "b: too_deep"]
+}
+
+test "an entry of unknown kind is examined, and left out if it has gone" {
+  FileInfo.read_names.answer_next(:ok([
+    unix.Entry { name: copy "b".bytes, kind: :unknown },
+    unix.Entry { name: copy "gone".bytes, kind: :unknown },
+  ]))
+  FileInfo.read_names.answer_next(:ok([]))
+  FileInfo.read_names.answer_next(:ok([]))
+  var folders = List<Text>()
+  expect walk(:name, roomy, path => {
+    folders.push(path)
+    true
+  }) == ["b"]
+
+  expect folders == ["", "b"]
+}
+
+type Replacement = nothing | file | link
+
+test "a folder that's replaced just before it's entered is only a change" {
+  replacement = each(Replacement.all)
+  expect walk(:name, roomy, path => {
+    if path == "b" {
+      io.remove_tree("top/b")
+      match replacement {
+        :nothing => {}
+        :file => io.save("top/b", "")
+        :link => file_details.make_symlink("../elsewhere", "top/b")
+      }
+    }
+
+    true
+  }) == ["a", "b"]
+}
