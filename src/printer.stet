@@ -1,0 +1,43 @@
+// Writes the listing to standard output. Every line goes through here, so this is where its order
+// is enforced.
+import io
+import ./lines { Format }
+
+// Lines are gathered until there's this much to write.
+pub const chunk_size = 32 * 1024
+
+pub type Printer {
+  pub readonly format: Format,
+  pub readonly count: Int = 0,
+  last_key: List<u8> = [],
+  unwritten: List<u8> = [],
+}
+
+pub fn Printer.new(take format: Format) -> Printer { Printer { format } }
+
+// Returns false, and prints nothing, if the key is the same as the last. That happens when an entry
+// is removed and made again while its folder is being read.
+pub fn Printer.print(edit self, key: [u8]) -> Bool {
+  require key >= @last_key[..]
+
+  if key == @last_key[..] { return false }
+  @add_line(key)
+  if @unwritten.size >= chunk_size { @flush() }
+  true
+}
+
+fn Printer.add_line(edit self, key: [u8]) {
+  proved require key > @last_key[..]
+  claim @last_key[..] == key
+
+  @format.add_line(key, edit @unwritten)
+  @count += 1
+  @last_key.clear()
+  @last_key.extend(key)
+}
+
+pub fn Printer.flush(edit self) {
+  if @unwritten.is_empty() { return }
+  io.write_stdout(@unwritten)
+  @unwritten.clear()
+}
