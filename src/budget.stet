@@ -1,0 +1,50 @@
+// Shares the memory allowance among the parts of the program. Each part allocates its share once,
+// and the batch gets whatever the others leave.
+import ./key_list
+import ./order
+import ./walker
+
+const kib = 1024
+const mib = 1024 * kib
+
+pub const min_allowance = 2 * mib
+pub const default_allowance = 16 * mib
+
+pub type Allowance = Int where it >= min_allowance
+
+// The code, the stack, the allocator's own pages, one read of a folder and one chunk of output.
+// This is measured, and test/memory.sh checks it.
+const program_memory = 1024 * kib
+
+// Room for this many of the longest path covers the single keys that are kept, such as a window's
+// ends, and the text of one line or note, in which escaping can make a path four times as long.
+const loose_paths = 40
+
+pub data Budget { walk: walker.Limits, batch: key_list.Memory }
+
+pub fn Budget.of(allowance: Allowance) -> Budget {
+  // The shares never add up to more than was allowed.
+  claim result.total() <= allowance
+
+  // Even the least allowance takes any path that the system's own calls do.
+  claim result.walk.longest_path >= 4096
+
+  // A batch always has room to get somewhere.
+  claim result.batch >= 4 * (result.walk.longest_path + order.key_overhead)
+
+  usable = min(allowance, key_list.max_memory)
+  others = Budget {
+    walk: walker.Limits { longest_path: 3 * kib + usable / 2048, waiting: 64 * kib + usable / 64 },
+    batch: 0,
+  }
+
+  Budget { ..others, batch: usable - others.total() }
+}
+
+fn Budget.total(self) -> Int {
+  program_memory + loose_paths * @walk.longest_path + @walk.memory() + @batch
+}
+
+expect Budget.of(default_allowance).batch > default_allowance * 2 / 3
+expect Budget.of(min_allowance).batch > min_allowance / 6
+expect Budget.of(Int.max_value()).total() == 1 << 32
