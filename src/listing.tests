@@ -1,0 +1,195 @@
+// These tests list random trees with a tiny budget, so that it takes many passes, and compare the
+// output with a plain sort of what the library's own walk finds.
+import file_details
+import file_trees
+import io
+import random
+import system { FakeDisk, FakeStdout, FileTime }
+import time
+import unix
+import ./notes { Note, Notes }
+import ./order { Order }
+import ./walker
+
+shared type FakeNotes { told: List<Note> = [] }
+
+FakeNotes is Notes {
+  fn tell(edit self, note: Note) { @told.push(note) }
+}
+
+with Fs, Disk, FileInfo, FileControl = FakeDisk.new()
+with Stdout = FakeStdout.new(), Notes = FakeNotes {}
+
+// A batch holds ten keys.
+const tiny = Budget { walk: walker.Limits { longest_path: 100, waiting: 1000 }, batch: 400 }
+
+fn list(order: Order, budget: Budget = tiny) -> Outcome {
+  print_tree(io.Folder.open_to_read("t"), Format.new(order, "t"), budget)
+}
+
+fn printed_lines() -> List<Text> { Stdout.out.utf8_lossy().lines().map(line => copy line) }
+
+// The model
+
+// Rows compare as the listing should: by size or time, and then by path.
+type Row = (Int, Text)
+
+fn rows_on_disk(order: Order) -> List<Row> {
+  var rows = List<Row>()
+  file_trees.walk_in(io.Folder.open_to_read("t"), entry => {
+    if entry.event is :found(_) and file_trees.metadata_of(entry) is some(metadata) {
+      rank = match order.by {
+        :name => 0
+        :size => metadata.size
+        :age => metadata.modified.to_nanos() else panic("the tests' times are recent")
+      }
+
+      rows.push((rank, "t/{entry.relative_path.utf8_lossy()}"))
+    }
+
+    :enter
+  })
+
+  rows
+}
+
+fn in_order(order: Order, rows: [Row]) -> List<Row> {
+  if order.is_reversed { rows.sorted().reversed() } else { rows.sorted() }
+}
+
+fn printed_rows(order: Order) -> List<Row> {
+  printed_lines().map(line => {
+    (rank, some(path)) = line.cut('\t') else return (0, line)
+    if order.by == :size { return (rank.to_int() else panic("a bad size"), copy path) }
+    (seconds, nanos) = time.Timestamp.parse(rank).to_parts()
+    (seconds * 1_000_000_000 + nanos, copy path)
+  })
+}
+
+// Random trees
+
+// Some of these sort between a folder and what's in it, and some just after.
+const folder_names: List<Text> = ["a", "a.b", "a0", "b"]
+const file_names: List<Text> = ["a-", "a.", "a1", "c", "d"]
+
+fn pick(edit rng: random.Rng, names: [Text]) -> Text { names[rng.below(names.size)] }
+
+fn random_folder(edit rng: random.Rng) -> Text {
+  var path = "t"
+  for _ in 0..rng.below(4) { path.add("/{pick(edit rng, folder_names)}") }
+  path
+}
+
+// There are few sizes and times, so most entries tie with others.
+fn write_random_file(edit rng: random.Rng) {
+  folder = random_folder(edit rng)
+  path = "{folder}/{pick(edit rng, file_names)}"
+  Fs.write_file(path, "x".repeat(rng.below(4)))
+  modified = FileTime.from_seconds(rng.below(4) - 1, rng.below(2))
+  file_details.set_times(system.any_path(path), modified, modified)
+}
+
+type FileCount = Int where 0 <= it <= 60
+
+fn make_tree(edit rng: random.Rng, files: FileCount) {
+  io.make_folders("t")
+  for _ in 0..files { write_random_file(edit rng) }
+}
+
+test "a still tree is listed as a full sort would" (order: Order, seed: u32, files: FileCount) {
+  var rng = random.new(seed)
+  make_tree(edit rng, files)
+  changes = Fs.changes_tried
+
+  expect list(order) == :exact
+  expect printed_rows(order) == in_order(order, rows_on_disk(order))
+  expect Fs.changes_tried == changes and Disk.open_count() == 0
+}
+
+// Changing trees
+
+// Many removals and moves turn out to be impossible, and change nothing.
+fn change_at_random(edit rng: random.Rng) {
+  if rng.below(3) == 0 { return write_random_file(edit rng) }
+
+  from = io.Folder.open_to_edit(system.any_path(random_folder(edit rng))) catch _ { return }
+  to = io.Folder.open_to_edit(system.any_path(random_folder(edit rng))) catch _ { return }
+  if rng.below(2) == 0 {
+    _ = FileControl.remove_in(from.handle, pick(edit rng, file_names))
+  } else {
+    (old_name, new_name) = (pick(edit rng, folder_names), pick(edit rng, folder_names))
+    _ = FileControl.rename_new_in(from.handle, old_name, to.handle, new_name)
+  }
+}
+
+// Changes the tree just before some of the program's reads, and tracks which rows never changed.
+shared type Meddler { order: Order, rng: random.Rng, changes_left: Int, steady: List<Row> }
+
+fn Meddler.meddle(edit self) {
+  if @changes_left == 0 or @rng.below(12) > 0 { return }
+  @changes_left -= 1
+  rows = {
+    change_at_random(edit @rng)
+    rows_on_disk(@order)
+  } catch e {
+    panic("the fake disk failed: {e}")
+  }
+
+  @steady.retain(row => rows.has(row))
+}
+
+Meddler is FileInfo {
+  fn read_names(edit self, folder: system.OpenFile, start: Bool) -> FileInfo.read_names {
+    @meddle()
+    FileInfo.read_names(folder, start)
+  }
+
+  fn stat(edit self, at: system.At, follow: Bool) -> FileInfo.stat {
+    @meddle()
+    FileInfo.stat(at, follow)
+  }
+
+  forward stat_of, id_of, open_parent, read_folder, read_link_in, disk_space, get_attribute
+  forward read_attributes, check_access, has_writer_in, real_path_of, take_cause, forget_causes
+  forward are_new_files_private
+}
+
+type ChangeCount = Int where 1 <= it <= 20
+
+test "a changing tree never goes backward, and loses no steady entry" (
+  order: Order,
+  seed: u32,
+  changes: ChangeCount,
+) {
+  var rng = random.new(seed)
+  make_tree(edit rng, 30)
+  steady = rows_on_disk(order)
+  with FileInfo = Meddler { order, rng, changes_left: changes, steady } {
+    expect list(order) != :incomplete
+
+    rows = printed_rows(order)
+    expect rows == in_order(order, rows) and Set.of(rows).size == rows.size
+    expect FileInfo.steady.all(row => rows.has(row))
+  }
+}
+
+// Problems
+
+test "a folder that can't be read is named once, in however many passes" {
+  for number in 0..50 { Fs.files["t/open/{number}"] = [] }
+  Fs.files["t/locked/secret"] = []
+  file_details.chmod("t/locked", 0)
+
+  expect list(Order { by: each(:name, :size) }) == :incomplete
+  expect printed_lines().size == 52
+  expect Notes.told.filter(note => note is :left_out(_, _))
+    == [:left_out("t/locked", :unreadable(:denied))]
+}
+
+test "only so many problems are named" {
+  for number in 0..120 { Fs.files["t/{number.zero_pad(101)}"] = [] }
+
+  expect list(Order { by: :name }) == :incomplete
+  expect Notes.told.count(note => note is :left_out(_, :too_deep)) == 100
+  expect Notes.told.count(note => note is :more_left_out) == 1
+}
