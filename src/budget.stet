@@ -20,7 +20,7 @@ const program_memory = 1024 * kib
 // ends, and the text of one line or note, in which escaping can make a path four times as long.
 const loose_paths = 40
 
-pub data Budget { walk: walker.Limits, batch: key_list.Memory }
+pub data Budget { walk: walker.Limits, sample: key_list.Memory, batch: key_list.Memory }
 
 pub fn Budget.of(allowance: Allowance) -> Budget {
   // The shares never add up to more than was allowed.
@@ -35,6 +35,7 @@ pub fn Budget.of(allowance: Allowance) -> Budget {
   usable = min(allowance, key_list.max_memory)
   others = Budget {
     walk: walker.Limits { longest_path: 3 * kib + usable / 2048, waiting: 64 * kib + usable / 64 },
+    sample: usable / 32,
     batch: 0,
   }
 
@@ -42,7 +43,7 @@ pub fn Budget.of(allowance: Allowance) -> Budget {
 }
 
 fn Budget.total(self) -> Int {
-  program_memory + loose_paths * @walk.longest_path + @walk.memory() + @batch
+  program_memory + loose_paths * @walk.longest_path + @walk.memory() + @sample + @batch
 }
 
 expect Budget.of(default_allowance).batch > default_allowance * 2 / 3

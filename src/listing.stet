@@ -1,11 +1,13 @@
 // Lists a tree in passes. Each pass walks it, gathers the keys in one window and prints them in
 // order, and the next window begins where that one ended.
 import io
+import xxh
 import ./batch { Batch, Window }
 import ./budget { Budget }
 import ./lines { Format }
 import ./printer { Printer }
 import ./problems { Problems }
+import ./survey { Survey }
 import ./walker { Walker }
 
 pub table Outcome | exit_code: u8 {
@@ -17,8 +19,11 @@ type Listing {
   format: Format,
   walker: Walker,
   batch: Batch,
+  survey: Survey,
   printer: Printer,
   problems: Problems,
+  seed: u64,  // for hashing keys, so that nobody can choose names that hash alike
+  pass: Int = 0,
   key: List<u8> = [],  // the current entry's
 }
 
@@ -28,33 +33,47 @@ pub fn print_tree(take top: io.Folder, format: Format, budget: Budget) -> Outcom
     format,
     walker: Walker.new(top, format.order.by, budget.walk),
     batch: Batch.new(budget.batch),
+    survey: Survey.new(budget.sample),
     printer: Printer.new(format),
     problems: Problems.new(),
+    seed: Random.bytes(8).load_le64(0),
   }
 
   loop {
     listing.gather()
     listing.print_batch()
-    from = listing.batch.window.until else break
-    listing.batch.start(Window { from })
+    listing.batch.start(listing.next_window() else break)
   }
 
   if listing.problems.is_empty() { :exact } else { :incomplete }
 }
 
+// Returns none when the listing is done.
+fn Listing.next_window(self) -> Window? {
+  from = try @batch.window.until
+
+  // All that lies beyond arrived since the first pass, and may keep coming faster than it's listed.
+  if from > @survey.last_key { return none }
+  @survey.window_from(from, @batch.keys)
+}
+
 fn Listing.gather(edit self) {
+  @pass += 1
   @walker.start()
   while @walker.next() is some(step) {
     match step {
       :entry(rank) => {
         @format.order.write_key(rank, @walker.path, edit @key)
         @batch.offer(@key)
+        if @pass == 1 { @survey.add(@key, key => xxh.xxh64(key, @seed)) }
       }
       :folder => _ = @walker.enter()
       :left => {}
       :problem(problem) => @problems.add(@format, @walker.path, problem)
     }
   }
+
+  if @pass == 1 { @survey.finish() }
 }
 
 fn Listing.print_batch(edit self) {

@@ -21,7 +21,11 @@ with Fs, Disk, FileInfo, FileControl = FakeDisk.new()
 with Stdout = FakeStdout.new(), Notes = FakeNotes {}
 
 // A batch holds ten keys.
-const tiny = Budget { walk: walker.Limits { longest_path: 100, waiting: 1000 }, batch: 400 }
+const tiny = Budget {
+  walk: walker.Limits { longest_path: 100, waiting: 1000 },
+  sample: 400,
+  batch: 400,
+}
 
 fn list(order: Order, budget: Budget = tiny) -> Outcome {
   print_tree(io.Folder.open_to_read("t"), Format.new(order, "t"), budget)
@@ -192,4 +196,32 @@ test "only so many problems are named" {
   expect list(Order { by: :name }) == :incomplete
   expect Notes.told.count(note => note is :left_out(_, :too_deep)) == 100
   expect Notes.told.count(note => note is :more_left_out) == 1
+}
+
+// A folder that fills faster than it can be listed
+
+// Adds two batches of names at the end of the order whenever a pass begins.
+shared type Flood { count: Int = 0 }
+
+Flood is FileInfo {
+  fn read_names(edit self, folder: system.OpenFile, start: Bool) -> FileInfo.read_names {
+    if start {
+      for _ in 0..20 {
+        Fs.write_file("t/{@count.zero_pad(6)}", "")
+        @count += 1
+      }
+    }
+
+    FileInfo.read_names(folder, start)
+  }
+
+  forward stat, stat_of, id_of, open_parent, read_folder, read_link_in, disk_space, get_attribute
+  forward read_attributes, check_access, has_writer_in, real_path_of, take_cause, forget_causes
+  forward are_new_files_private
+}
+
+test "the listing ends, however fast new entries arrive" {
+  io.make_folders("t")
+  with FileInfo = Flood {} { _ = list(Order { by: :name }) }
+  expect 20 <= printed_lines().size <= 30
 }
