@@ -7,6 +7,7 @@ import ./budget { Budget }
 import ./lines { Format }
 import ./printer { Printer }
 import ./problems { Problems }
+import ./progress { Progress }
 import ./survey { Survey }
 import ./walker { Walker }
 
@@ -22,8 +23,8 @@ type Listing {
   survey: Survey,
   printer: Printer,
   problems: Problems,
-  seed: u64,  // for hashing keys, so that nobody can choose names that hash alike
-  pass: Int = 0,
+  progress: Progress,
+  seed: u64,           // for hashing keys, so that nobody can choose names that hash alike
   key: List<u8> = [],  // the current entry's
 }
 
@@ -36,13 +37,16 @@ pub fn print_tree(take top: io.Folder, format: Format, budget: Budget) -> Outcom
     survey: Survey.new(budget.sample),
     printer: Printer.new(format),
     problems: Problems.new(),
+    progress: Progress.new(),
     seed: Random.bytes(8).load_le64(0),
   }
 
   loop {
     listing.gather()
     listing.print_batch()
-    listing.batch.start(listing.next_window() else break)
+    window = listing.next_window() else break
+    listing.estimate_rest(window.from)
+    listing.batch.start(window)
   }
 
   if listing.problems.is_empty() { :exact } else { :incomplete }
@@ -57,15 +61,21 @@ fn Listing.next_window(self) -> Window? {
   @survey.window_from(from, @batch.keys)
 }
 
+fn Listing.estimate_rest(edit self, from: [u8]) {
+  @progress.end_pass(@printer.count, @survey.count, @survey.passes_from(from, @batch.keys))
+}
+
 fn Listing.gather(edit self) {
-  @pass += 1
+  @progress.begin_pass()
+  is_first = @progress.pass == 1
   @walker.start()
   while @walker.next() is some(step) {
     match step {
       :entry(rank) => {
         @format.order.write_key(rank, @walker.path, edit @key)
+        @progress.count_entry()
         @batch.offer(@key)
-        if @pass == 1 { @survey.add(@key, key => xxh.xxh64(key, @seed)) }
+        if is_first { @survey.add(@key, key => xxh.xxh64(key, @seed)) }
       }
       :folder => _ = @walker.enter()
       :left => {}
@@ -73,7 +83,7 @@ fn Listing.gather(edit self) {
     }
   }
 
-  if @pass == 1 { @survey.finish() }
+  if is_first { @survey.finish() }
 }
 
 fn Listing.print_batch(edit self) {

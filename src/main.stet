@@ -23,6 +23,7 @@ data Options {
   is_reversed: Bool,  // turn the order around
   memory: Text?,      // the most memory to use: at least 2M, and 16M unless it's given
   is_raw: Bool,       // end each line with a zero byte, and don't escape paths
+  is_quiet: Bool,     // leave out progress, but not changes or problems
 }
 
 Options is cli.Cli {
@@ -30,7 +31,8 @@ Options is cli.Cli {
   by as "-b --by",
   is_reversed as "-r --reverse",
   memory as "-m --memory SIZE",
-  is_raw as "-0 --null"
+  is_raw as "-0 --null",
+  is_quiet as "-q --quiet"
 }
 
 const cannot_start: u8 = 2
@@ -56,7 +58,7 @@ fn main() -> u8 {
     options.is_raw,
   )
 
-  with Notes = notes.StandardError {} {
+  with Notes = notes.StandardError { shows_progress: not options.is_quiet } {
     outcome = listing.print_tree(top, format, Budget.of(allowance)) catch e {
       if e.reason is :closed { return reader_left }
       return io.report(output_lost, "noroom: the listing is incomplete: {e}")

@@ -20,6 +20,25 @@ test "each option changes the listing as it should" with scenarios {
   })
 }
 
+// With the least memory, it takes more than one pass to list this many long names.
+fn with_crowded_folder(scene: fn()) {
+  with_shop(() => {
+    main_host()
+      .edit_disk(disk => for number in 0..2500 { disk.files["crowd/{number.zero_pad(250)}"] = [] })
+
+    scene()
+  })
+}
+
+test "progress goes to standard error, unless it's quiet" with scenarios {
+  with_crowded_folder(() => {
+    usual = run_command("crowd -m 2M")
+    expect usual.stdout.lines().size == 2500
+    expect usual.stderr.starts_with("noroom: pass 1: listed ")
+    expect run_command("crowd -m 2M -q") == CommandResult { stdout: usual.stdout }
+  })
+}
+
 test "it exits with 2 if it can't start" with scenarios {
   with_shop(() => {
     expect run_command("x")
