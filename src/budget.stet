@@ -1,5 +1,6 @@
 // Shares the memory allowance among the parts of the program. Each part allocates its share once,
 // and the batch gets whatever the others leave.
+import ./branches
 import ./key_list
 import ./order
 import ./walker
@@ -20,7 +21,12 @@ const program_memory = 1024 * kib
 // ends, and the text of one line or note, in which escaping can make a path four times as long.
 const loose_paths = 40
 
-pub data Budget { walk: walker.Limits, sample: key_list.Memory, batch: key_list.Memory }
+pub data Budget {
+  walk: walker.Limits,
+  summaries: Size,
+  sample: key_list.Memory,
+  batch: key_list.Memory,
+}
 
 pub fn Budget.of(allowance: Allowance) -> Budget {
   // The shares never add up to more than was allowed.
@@ -35,6 +41,7 @@ pub fn Budget.of(allowance: Allowance) -> Budget {
   usable = min(allowance, key_list.max_memory)
   others = Budget {
     walk: walker.Limits { longest_path: 3 * kib + usable / 2048, waiting: 64 * kib + usable / 64 },
+    summaries: min(usable / 16, 64 * mib),  // Unlike the rest, even a small tree pays for these.
     sample: usable / 32,
     batch: 0,
   }
@@ -43,7 +50,8 @@ pub fn Budget.of(allowance: Allowance) -> Budget {
 }
 
 fn Budget.total(self) -> Int {
-  program_memory + loose_paths * @walk.longest_path + @walk.memory() + @sample + @batch
+  walk = @walk.memory() + branches.memory_for_levels(@walk.max_levels())
+  program_memory + loose_paths * @walk.longest_path + walk + @summaries + @sample + @batch
 }
 
 expect Budget.of(default_allowance).batch > default_allowance * 2 / 3

@@ -3,6 +3,7 @@
 import io
 import xxh
 import ./batch { Batch, Window }
+import ./branches { Branches }
 import ./budget { Budget }
 import ./lines { Format }
 import ./printer { Printer }
@@ -21,6 +22,7 @@ type Listing {
   walker: Walker,
   batch: Batch,
   survey: Survey,
+  branches: Branches,
   printer: Printer,
   problems: Problems,
   progress: Progress,
@@ -35,6 +37,7 @@ pub fn print_tree(take top: io.Folder, format: Format, budget: Budget) -> Outcom
     walker: Walker.new(top, format.order.by, budget.walk),
     batch: Batch.new(budget.batch),
     survey: Survey.new(budget.sample),
+    branches: Branches.new(format.order, budget.summaries, budget.walk.max_levels()),
     printer: Printer.new(format),
     problems: Problems.new(),
     progress: Progress.new(),
@@ -75,11 +78,19 @@ fn Listing.gather(edit self) {
         @format.order.write_key(rank, @walker.path, edit @key)
         @progress.count_entry()
         @batch.offer(@key)
+        @branches.add_entry(@key, @batch.window)
         if is_first { @survey.add(@key, key => xxh.xxh64(key, @seed)) }
       }
-      :folder => _ = @walker.enter()
-      :left => {}
-      :problem(problem) => @problems.add(@format, @walker.path, problem)
+      :folder => {
+        // The first pass reads everything, for the survey.
+        is_skipped = not is_first and @branches.skip(@walker.path, @batch.window)
+        if not is_skipped and @walker.enter() { @branches.enter() }
+      }
+      :left => @branches.leave(@walker.path)
+      :problem(problem) => {
+        @problems.add(@format, @walker.path, problem)
+        @branches.add_unknown()
+      }
     }
   }
 

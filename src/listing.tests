@@ -20,9 +20,10 @@ FakeNotes is Notes {
 with Fs, Disk, FileInfo, FileControl = FakeDisk.new()
 with Stdout = FakeStdout.new(), Notes = FakeNotes {}
 
-// A batch holds ten keys.
+// A batch holds ten keys, and there's room to summarize about a dozen folders.
 const tiny = Budget {
   walk: walker.Limits { longest_path: 100, waiting: 1000 },
+  summaries: 1000,
   sample: 400,
   batch: 400,
 }
@@ -177,6 +178,27 @@ test "a changing tree never goes backward, and loses no steady entry" (
   }
 }
 
+// Skipping
+
+// Twenty folders of twenty files. Each folder's files are the same size as each other.
+fn make_daily_folders(size_of: fn(Int) -> Int) {
+  for day in 0..20 {
+    for file in 0..20 { Fs.write_file("t/{day}/{file}", "x".repeat(size_of(day))) }
+  }
+}
+
+test "a pass reads only the few branches that have something for it" {
+  order = Order { by: each(:name, :size), is_reversed: each(false, true) }
+  do_sizes_tie = each(false, true)
+  make_daily_folders(day => if do_sizes_tie { 1 } else { day * 7 % 20 })
+
+  expect list(order, Budget { ..tiny, summaries: 10_000, sample: 20_000 }) == :exact
+  passes = Notes.told.count(note => note is :pass_done(_)) + 1
+  folders_read = FileInfo.read_names.calls.count(call => call.args.start)
+  expect passes >= 40 and folders_read <= 4 * passes  // It would be 21 for each, without skipping.
+  expect printed_rows(order) == in_order(order, rows_on_disk(order))
+}
+
 // Problems
 
 test "a folder that can't be read is named once, in however many passes" {
@@ -188,6 +210,21 @@ test "a folder that can't be read is named once, in however many passes" {
   expect printed_lines().size == 52
   expect Notes.told.filter(note => note is :left_out(_, _))
     == [:left_out("t/locked", :unreadable(:denied))]
+}
+
+test "a branch that failed once is read again, and not taken for finished" {
+  for number in 0..50 { Fs.write_file("t/{number}", "") }
+  Fs.write_file("t/flaky/largest", "x".repeat(5000))
+  Fs.denied = ["t/flaky/largest"]
+  with Notes = Mender {} { expect list(Order { by: :size }) == :incomplete }
+  expect printed_lines().last() == "5000\tt/flaky/largest"
+}
+
+// Lifts every denial as soon as it's told of one.
+data Mender {}
+
+Mender is Notes {
+  fn tell(self, _note: Note) { Fs.denied = [] }
 }
 
 test "only so many problems are named" {

@@ -52,6 +52,13 @@ pub fn Order.write_key(self, rank: Rank, path: [u8], edit key: List<u8>) {
   }
 }
 
+// Returns the bytes that follow the rank in the key of every entry below a folder.
+pub fn Order.folder_stem(self, folder: [u8]) -> List<u8> {
+  var stem = concat([folder, if folder.is_empty() { "" } else { "/" }])
+  if @is_reversed { invert(edit stem) }
+  stem
+}
+
 // The reverse of `write_key`.
 pub fn Order.entry_of(self, key: [u8]) -> Entry {
   var bytes = copy key

@@ -44,7 +44,7 @@ pub type Walker {
 // The memory that a walker keeps. Each level adds at least two bytes to the path.
 pub fn Limits.memory(self) -> Int { @longest_path + @waiting + @max_levels() * level_size }
 
-fn Limits.max_levels(self) -> Int { @longest_path / 2 + 2 }
+pub fn Limits.max_levels(self) -> Int { @longest_path / 2 + 2 }
 
 const level_size = 32
 

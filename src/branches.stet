@@ -1,0 +1,106 @@
+// Small summaries of a tree's branches, which let a pass skip those that have nothing for it.
+//
+// Each summary is true by itself, so any of them can be forgotten, at the cost of reading that
+// branch again. When there's no room for all, those of the largest branches are kept.
+import sha256
+import ./batch { Window }
+import ./order { Order }
+import ./span { Span, every_rank }
+
+// What's known of a folder and everything below it.
+data Branch {
+  unlisted: Span? = none,  // covers every key that hadn't been listed when the branch was read
+  weight: Int = 0,         // about how many entries it has
+}
+
+// Half of the SHA-256 of a folder's path. A path can be long, and an inode can have several paths.
+type FolderId = [u8; 16]
+
+data Summary { id: FolderId, branch: Branch }
+
+// At least the bytes that these take in a list.
+const branch_size = 40
+const summary_size = 64
+
+// A folder's summary can be in any of this many neighboring slots.
+const ways = 8
+
+pub type Branches {
+  order: Order,
+  summaries: List<Summary?>,
+  open: List<Branch>,  // the folders that the walk is in, as far as they've been read
+}
+
+pub fn memory_for_levels(levels: Int) -> Int { levels * branch_size }
+
+// It takes `memory` for the summaries, and `memory_for_levels(max_levels)` besides.
+pub fn Branches.new(order: Order, memory: Size, max_levels: Size) -> Branches {
+  require memory >= ways * summary_size
+
+  var open = List<Branch>()
+  open.reserve_exact(max_levels)
+  Branches { order, summaries: List.filled(memory / summary_size, none), open }
+}
+
+// Returns true if the folder has nothing for this window. Its summary then stands in for it.
+pub fn Branches.skip(edit self, folder: [u8], window: Window) -> Bool {
+  known = @summary_of(id_of(folder))?.branch else Branch { unlisted: every_rank }
+  match known.unlisted?.timing(@order, folder, window) else :finished {
+    :due => return false
+    :finished => @add_to_open(Branch { weight: known.weight })
+    :later => @add_to_open(known)
+  }
+
+  true
+}
+
+pub fn Branches.enter(edit self) { @open.push(Branch {}) }
+
+pub fn Branches.add_entry(edit self, key: [u8], window: Window) {
+  unlisted: Span? = if key >= window.from[..] { Span.of_key(@order, key) } else { none }
+  @add_to_open(Branch { unlisted, weight: 1 })
+}
+
+// Something couldn't be read, and might have any rank, so every pass will try it again.
+pub fn Branches.add_unknown(edit self) { @add_to_open(Branch { unlisted: every_rank }) }
+
+pub fn Branches.leave(edit self, folder: [u8]) {
+  branch = @open.pop() else panic("a folder is only left after it was entered")
+  @add_to_open(branch)
+  @keep(Summary { id: id_of(folder), branch })
+}
+
+fn Branches.add_to_open(edit self, part: Branch) {
+  edit whole = @open.last() else return  // The top is part of nothing.
+  whole.weight += part.weight
+  if part.unlisted is some(span) { whole.unlisted = span.joined(whole.unlisted) }
+}
+
+fn id_of(folder: [u8]) -> FolderId {
+  var id: FolderId = [0; 16]
+  id.copy_from(sha256.sha256(folder)[..16])
+  id
+}
+
+fn Branches.first_slot(self, id: FolderId) -> Int {
+  Int(id.load_le64(0) % u64(@summaries.size - ways + 1))
+}
+
+fn Branches.summary_of(self, id: FolderId) -> Summary? {
+  first = @first_slot(id)
+  try @summaries[first..first + ways].first_where(slot => slot?.id == id)
+}
+
+// Replaces the folder's earlier summary, or else the lightest near it, if that's lighter.
+fn Branches.keep(edit self, summary: Summary) {
+  first = @first_slot(summary.id)
+  edit slots = @summaries[first..first + ways]
+  if slots.find_where(slot => slot?.id == summary.id) is some(own) {
+    slots[own] = summary
+  } else if slots.find_min_by(weight_in) is some(lightest)
+      and weight_in(slots[lightest]) < summary.branch.weight {
+    slots[lightest] = summary
+  }
+}
+
+fn weight_in(slot: Summary?) -> Int { slot?.branch.weight else -1 }

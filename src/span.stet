@@ -1,0 +1,43 @@
+// Decides whether a pass has to read a branch, from the ranks that are known to be in it.
+import ./batch { Window }
+import ./order { Order, max_rank_size }
+
+// The rank at the start of a key, padded with zeros.
+type RankBytes = [u8; max_rank_size]
+
+// The ranks from `first` to `last`, including both.
+pub data Span { first: RankBytes, last: RankBytes }
+
+pub const every_rank = Span { first: [0; max_rank_size], last: [0xff; max_rank_size] }
+
+pub fn Span.of_key(order: Order, key: [u8]) -> Span {
+  var rank: RankBytes = [0; max_rank_size]
+  rank[..order.by.rank_size].copy_from(key[..order.by.rank_size])
+  Span { first: rank, last: rank }
+}
+
+pub fn Span.joined(self, other: Span?) -> Span {
+  more = other else return self
+  Span {
+    first: if more.first[..] < @first[..] { more.first } else { @first },
+    last: if more.last[..] > @last[..] { more.last } else { @last },
+  }
+}
+
+// Where a branch's keys lie, as seen from a window.
+pub type Timing = finished | due | later
+
+// For a folder whose keys all have their ranks in this span. The folder's path counts as well, so
+// branches are told apart even when all of their ranks tie, or there are none.
+pub fn Span.timing(self, order: Order, folder: [u8], window: Window) -> Timing {
+  size = order.by.rank_size
+  timing_of(@first[..size], @last[..size], order.folder_stem(folder), window)
+}
+
+// Each key in the branch is a rank from `first` to `last`, then `stem`, and then anything.
+fn timing_of(first: [u8], last: [u8], stem: [u8], window: Window) -> Timing {
+  highest = concat([last, stem])
+  if highest < window.from and not window.from.starts_with(highest) { return :finished }
+  if window.until is some(until) and until <= concat([first, stem]) { return :later }
+  :due
+}
