@@ -1,4 +1,5 @@
-// Small summaries of a tree's branches, which let a pass skip those that have nothing for it.
+// Small summaries of a tree's branches. They let a pass skip those that have nothing for it, and
+// notice which of the others have changed.
 //
 // Each summary is true by itself, so any of them can be forgotten, at the cost of reading that
 // branch again. When there's no room for all, those of the largest branches are kept.
@@ -6,6 +7,7 @@ import sha256
 import ./batch { Window }
 import ./order { Order }
 import ./span { Span, every_rank }
+import ./tally { Tally }
 
 // What's known of a folder and everything below it.
 data Branch {
@@ -16,28 +18,31 @@ data Branch {
 // Half of the SHA-256 of a folder's path. A path can be long, and an inode can have several paths.
 type FolderId = [u8; 16]
 
-data Summary { id: FolderId, branch: Branch }
+// `own` is of the entries that are directly in the folder, as `pass` found them.
+data Summary { id: FolderId, branch: Branch, own: Tally, pass: Int }
+
+// A folder that the walk is in, as far as it's been read.
+data OpenFolder { branch: Branch = Branch {}, own: Tally = Tally {} }
+
+// A folder's own entries aren't what they were in an earlier pass.
+pub data Change { since_pass: Int, count_before: Int, count_now: Int }
 
 // At least the bytes that these take in a list.
-const branch_size = 40
-const summary_size = 64
+const open_folder_size = 56
+const summary_size = 88
 
 // A folder's summary can be in any of this many neighboring slots.
 const ways = 8
 
-pub type Branches {
-  order: Order,
-  summaries: List<Summary?>,
-  open: List<Branch>,  // the folders that the walk is in, as far as they've been read
-}
+pub type Branches { order: Order, summaries: List<Summary?>, open: List<OpenFolder> }
 
-pub fn memory_for_levels(levels: Int) -> Int { levels * branch_size }
+pub fn memory_for_levels(levels: Int) -> Int { levels * open_folder_size }
 
 // It takes `memory` for the summaries, and `memory_for_levels(max_levels)` besides.
 pub fn Branches.new(order: Order, memory: Size, max_levels: Size) -> Branches {
   require memory >= ways * summary_size
 
-  var open = List<Branch>()
+  var open = List<OpenFolder>()
   open.reserve_exact(max_levels)
   Branches { order, summaries: List.filled(memory / summary_size, none), open }
 }
@@ -54,9 +59,10 @@ pub fn Branches.skip(edit self, folder: [u8], window: Window) -> Bool {
   true
 }
 
-pub fn Branches.enter(edit self) { @open.push(Branch {}) }
+pub fn Branches.enter(edit self) { @open.push(OpenFolder {}) }
 
-pub fn Branches.add_entry(edit self, key: [u8], window: Window) {
+pub fn Branches.add_entry(edit self, key: [u8], hash: u64, window: Window) {
+  @open[@open.size - 1].own.add(hash)
   unlisted: Span? = if key >= window.from[..] { Span.of_key(@order, key) } else { none }
   @add_to_open(Branch { unlisted, weight: 1 })
 }
@@ -64,14 +70,21 @@ pub fn Branches.add_entry(edit self, key: [u8], window: Window) {
 // Something couldn't be read, and might have any rank, so every pass will try it again.
 pub fn Branches.add_unknown(edit self) { @add_to_open(Branch { unlisted: every_rank }) }
 
-pub fn Branches.leave(edit self, folder: [u8]) {
-  branch = @open.pop() else panic("a folder is only left after it was entered")
-  @add_to_open(branch)
-  @keep(Summary { id: id_of(folder), branch })
+pub fn Branches.leave(edit self, folder: [u8], pass: Int) -> Change? {
+  done = @open.pop() else panic("a folder is only left after it was entered")
+  @add_to_open(done.branch)
+
+  id = id_of(folder)
+  earlier = @summary_of(id)
+  @keep(Summary { id, branch: done.branch, own: done.own, pass })
+  before = try earlier
+  if before.own == done.own { return none }
+  Change { since_pass: before.pass, count_before: before.own.count, count_now: done.own.count }
 }
 
 fn Branches.add_to_open(edit self, part: Branch) {
-  edit whole = @open.last() else return  // The top is part of nothing.
+  if @open.is_empty() { return }  // The top is part of nothing.
+  edit whole = @open[@open.size - 1].branch
   whole.weight += part.weight
   if part.unlisted is some(span) { whole.unlisted = span.joined(whole.unlisted) }
 }

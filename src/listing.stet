@@ -6,6 +6,8 @@ import ./batch { Batch, Window }
 import ./branches { Branches }
 import ./budget { Budget }
 import ./lines { Format }
+import ./notes { Notes }
+import ./order { Rank }
 import ./printer { Printer }
 import ./problems { Problems }
 import ./progress { Progress }
@@ -17,6 +19,9 @@ pub table Outcome | exit_code: u8 {
   incomplete      | 3
 }
 
+// In each pass. A busy tree would otherwise bury the other notes.
+const max_folders_named = 10
+
 type Listing {
   format: Format,
   walker: Walker,
@@ -26,8 +31,9 @@ type Listing {
   printer: Printer,
   problems: Problems,
   progress: Progress,
-  seed: u64,           // for hashing keys, so that nobody can choose names that hash alike
-  key: List<u8> = [],  // the current entry's
+  seed: u64,                 // for hashing keys, so that nobody can choose names that hash alike
+  folders_changed: Int = 0,  // in this pass
+  key: List<u8> = [],        // the current entry's
 }
 
 // Fails only if the output is lost.
@@ -70,23 +76,13 @@ fn Listing.estimate_rest(edit self, from: [u8]) {
 
 fn Listing.gather(edit self) {
   @progress.begin_pass()
-  is_first = @progress.pass == 1
+  @folders_changed = 0
   @walker.start()
   while @walker.next() is some(step) {
     match step {
-      :entry(rank) => {
-        @format.order.write_key(rank, @walker.path, edit @key)
-        @progress.count_entry()
-        @batch.offer(@key)
-        @branches.add_entry(@key, @batch.window)
-        if is_first { @survey.add(@key, key => xxh.xxh64(key, @seed)) }
-      }
-      :folder => {
-        // The first pass reads everything, for the survey.
-        is_skipped = not is_first and @branches.skip(@walker.path, @batch.window)
-        if not is_skipped and @walker.enter() { @branches.enter() }
-      }
-      :left => @branches.leave(@walker.path)
+      :entry(rank) => @visit_entry(rank)
+      :folder => @visit_folder()
+      :left => @leave_folder()
       :problem(problem) => {
         @problems.add(@format, @walker.path, problem)
         @branches.add_unknown()
@@ -94,7 +90,33 @@ fn Listing.gather(edit self) {
     }
   }
 
-  if is_first { @survey.finish() }
+  if @is_surveying() { @survey.finish() }
+  if @folders_changed > max_folders_named {
+    Notes.tell(:more_folders_changed(@progress.pass, @folders_changed - max_folders_named))
+  }
+}
+
+fn Listing.is_surveying(self) -> Bool { @progress.pass == 1 }
+
+fn Listing.visit_entry(edit self, rank: Rank) {
+  @format.order.write_key(rank, @walker.path, edit @key)
+  @progress.count_entry()
+  @batch.offer(@key)
+  @branches.add_entry(@key, xxh.xxh64(@key, @seed), @batch.window)
+  if @is_surveying() { @survey.add(@key, key => xxh.xxh64(key, @seed)) }
+}
+
+fn Listing.visit_folder(edit self) {
+  if not @is_surveying() and @branches.skip(@walker.path, @batch.window) { return }
+  if @walker.enter() { @branches.enter() }
+}
+
+fn Listing.leave_folder(edit self) {
+  change = @branches.leave(@walker.path, @progress.pass) else return
+  @folders_changed += 1
+  if @folders_changed <= max_folders_named {
+    Notes.tell(:folder_changed(@progress.pass, @format.path_text(@walker.path), change))
+  }
 }
 
 fn Listing.print_batch(edit self) {

@@ -7,6 +7,7 @@ import random
 import system { FakeDisk, FakeStdout, FileTime }
 import time
 import unix
+import ./branches { Change }
 import ./notes { Note, Notes }
 import ./order { Order }
 import ./walker
@@ -108,6 +109,7 @@ test "a still tree is listed as a full sort would" (order: Order, seed: u32, fil
 
   expect list(order) == :exact
   expect printed_rows(order) == in_order(order, rows_on_disk(order))
+  expect Notes.told.all(note => note is :pass_done(_))
   expect Fs.changes_tried == changes and Disk.open_count() == 0
 }
 
@@ -197,6 +199,50 @@ test "a pass reads only the few branches that have something for it" {
   folders_read = FileInfo.read_names.calls.count(call => call.args.start)
   expect passes >= 40 and folders_read <= 4 * passes  // It would be 21 for each, without skipping.
   expect printed_rows(order) == in_order(order, rows_on_disk(order))
+}
+
+// Changes between passes
+
+// Writes some files once the first pass is over.
+data Writer { files: List<(Text, Text)> }
+
+Writer is Notes {
+  fn tell(self, note: Note) {
+    Notes.tell(note)
+    if note is :pass_done(estimate) and estimate.pass == 1 {
+      for (path, contents) in @files { Fs.write_file(path, contents) }
+    }
+  }
+}
+
+test "a pass names the folders that have changed since they were last read" {
+  for number in 0..30 {
+    Fs.write_file("t/{["a", "b", "c"][number % 3]}/{number}", "x".repeat(number))
+  }
+
+  with Notes = Writer { files: [("t/a/new", ""), ("t/b/1", "grown")] } {
+    _ = list(Order { by: :size })
+  }
+
+  expect Notes.told.count(note => note is :folder_changed(_, _, _)) == 2
+  for (path, count_now) in [("t/a", 11), ("t/b", 10)] {
+    change = Change { since_pass: 1, count_before: 10, count_now }
+    expect Notes.told.has(:folder_changed(2, path, change))
+  }
+}
+
+test "a pass names only so many changed folders, and counts the rest" {
+  // A batch holds 25 keys, so every folder still has something for the second pass.
+  for number in 0..13 {
+    for size in 0..3 { Fs.write_file("t/{number}/{size}", "x".repeat(size)) }
+  }
+
+  with Notes = Writer { files: List.filled_by(13, number => ("t/{number}/new", "")) } {
+    _ = list(Order { by: :size }, Budget { ..tiny, summaries: 10_000, batch: 1000 })
+  }
+
+  expect Notes.told.count(note => note is :folder_changed(2, _, _)) == 10
+  expect Notes.told.has(:more_folders_changed(2, 3))
 }
 
 // Problems

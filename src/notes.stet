@@ -1,11 +1,14 @@
 // What the program says beside the listing, and how it's worded.
 import io
+import ./branches { Change }
 import ./walker { Problem }
 
 // Paths in a note have already been escaped.
 pub type Note =
   | reading(pass: Int, entries: Int)
   | pass_done(Estimate)
+  | folder_changed(pass: Int, path: Text, Change)
+  | more_folders_changed(pass: Int, count: Int)
   | left_out(path: Text, Problem)
   | more_left_out
 
@@ -30,6 +33,8 @@ fn wording(note: Note) -> Text {
   match note {
     :reading(pass, entries) => "pass {pass}: {entries.with_commas()} entries read so far"
     :pass_done(estimate) => estimate.wording()
+    :folder_changed(pass, path, change) => "pass {pass}: {path} {change_wording(change)}"
+    :more_folders_changed(pass, count) => "pass {pass}: {count.with_commas()} more changed too"
     :left_out(path, :unreadable(reason)) => "can't read {path}: {reason}"
     :left_out(path, :too_deep) => "can't list {path}: it's nested too deeply for this --memory"
     :more_left_out => "more entries are left out, and won't be named"
@@ -40,6 +45,15 @@ fn Estimate.wording(self) -> Text {
   done = "{@listed.with_commas()} of about {@total.with_commas()} ({@listed * 100 / @total}%)"
   left = "{@passes_left.with_noun("pass", "passes")} and {rough_time(@time_left)}"
   "pass {@pass}: listed {done}, about {left} to go"
+}
+
+fn change_wording(change: Change) -> Text {
+  counts = "had {entries_wording(change.count_before)}, now {change.count_now.with_commas()}"
+  "has changed since pass {change.since_pass} ({counts})"
+}
+
+fn entries_wording(count: Int) -> Text {
+  "{count.with_commas()} {if count == 1 { "entry" } else { "entries" }}"
 }
 
 fn rough_time(time: Duration) -> Text {
