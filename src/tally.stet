@@ -5,3 +5,7 @@ pub fn Tally.add(edit self, hash: u64) {
   @count += 1
   @hash_sum = @hash_sum +% hash
 }
+
+pub fn Tally.joined(self, other: Tally) -> Tally {
+  Tally { count: @count + other.count, hash_sum: @hash_sum +% other.hash_sum }
+}
