@@ -2,6 +2,7 @@
 // and the batch gets whatever the others leave.
 import ./branches
 import ./key_list
+import ./ledger
 import ./order
 import ./walker
 
@@ -25,6 +26,7 @@ pub data Budget {
   walk: walker.Limits,
   summaries: Size,
   sample: key_list.Memory,
+  range_starts: key_list.Memory,
   batch: key_list.Memory,
 }
 
@@ -43,6 +45,7 @@ pub fn Budget.of(allowance: Allowance) -> Budget {
     walk: walker.Limits { longest_path: 3 * kib + usable / 2048, waiting: 64 * kib + usable / 64 },
     summaries: min(usable / 16, 64 * mib),  // Unlike the rest, even a small tree pays for these.
     sample: usable / 32,
+    range_starts: 16 * kib + usable / 256,
     batch: 0,
   }
 
@@ -51,7 +54,8 @@ pub fn Budget.of(allowance: Allowance) -> Budget {
 
 fn Budget.total(self) -> Int {
   walk = @walk.memory() + branches.memory_for_levels(@walk.max_levels())
-  program_memory + loose_paths * @walk.longest_path + walk + @summaries + @sample + @batch
+  ranges = @range_starts + ledger.range_memory
+  program_memory + loose_paths * @walk.longest_path + walk + @summaries + @sample + ranges + @batch
 }
 
 expect Budget.of(default_allowance).batch > default_allowance * 2 / 3

@@ -29,6 +29,13 @@ pub fn Format.path_text(self, path: [u8]) -> Text {
   text.into_text() else panic("escaping leaves only valid UTF-8")
 }
 
+// Names a place in the listing, for a note.
+pub fn Format.key_text(self, key: [u8]) -> Text {
+  entry = @order.entry_of(key)
+  rank = rank_text(entry.rank) else return @path_text(entry.path)
+  "{@path_text(entry.path)} ({rank})"
+}
+
 fn Format.full_path(self, path: [u8]) -> List<u8> {
   concat([@top, if path.is_empty() or @top.ends_with("/") { "" } else { "/" }, path])
 }

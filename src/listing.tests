@@ -8,7 +8,7 @@ import system { FakeDisk, FakeStdout, FileTime }
 import time
 import unix
 import ./branches { Change }
-import ./notes { Note, Notes }
+import ./notes { Note, Notes, ShiftedRange }
 import ./order { Order }
 import ./walker
 
@@ -26,6 +26,7 @@ const tiny = Budget {
   walk: walker.Limits { longest_path: 100, waiting: 1000 },
   summaries: 1000,
   sample: 400,
+  range_starts: 400,
   batch: 400,
 }
 
@@ -109,7 +110,7 @@ test "a still tree is listed as a full sort would" (order: Order, seed: u32, fil
 
   expect list(order) == :exact
   expect printed_rows(order) == in_order(order, rows_on_disk(order))
-  expect Notes.told.all(note => note is :pass_done(_))
+  expect Notes.told.all(note => note is :pass_done(_) | :checking(_, _) | :nothing_shifted)
   expect Fs.changes_tried == changes and Disk.open_count() == 0
 }
 
@@ -130,11 +131,18 @@ fn change_at_random(edit rng: random.Rng) {
 }
 
 // Changes the tree just before some of the program's reads, and tracks which rows never changed.
-shared type Meddler { order: Order, rng: random.Rng, changes_left: Int, steady: List<Row> }
+shared type Meddler {
+  order: Order,
+  rng: random.Rng,
+  changes_left: Int,
+  steady: List<Row>,
+  has_changed_during_check: Bool = false,
+}
 
 fn Meddler.meddle(edit self) {
   if @changes_left == 0 or @rng.below(12) > 0 { return }
   @changes_left -= 1
+  if Notes.told.any(note => note is :checking(_, _)) { @has_changed_during_check = true }
   rows = {
     change_at_random(edit @rng)
     rows_on_disk(@order)
@@ -161,9 +169,23 @@ Meddler is FileInfo {
   forward are_new_files_private
 }
 
+// Replacing each reported range with as many of the tree's rows as it says must give the tree.
+fn expect_shifts_cover(printed: [Row], on_disk: [Row], outcome: Outcome) {
+  expect (outcome == :exact) == (printed == on_disk)
+  var mended = List<Row>(), done = 0
+  for note in Notes.told {
+    :shifted(range) = note else continue
+    mended.extend(printed[done..range.lines_before])
+    mended.extend(on_disk[mended.size..][..range.found])
+    done = range.lines_before + range.listed
+  }
+
+  expect mended + printed[done..] == on_disk
+}
+
 type ChangeCount = Int where 1 <= it <= 20
 
-test "a changing tree never goes backward, and loses no steady entry" (
+test "a changing tree never goes backward, loses no steady entry, and is reported" (
   order: Order,
   seed: u32,
   changes: ChangeCount,
@@ -172,11 +194,17 @@ test "a changing tree never goes backward, and loses no steady entry" (
   make_tree(edit rng, 30)
   steady = rows_on_disk(order)
   with FileInfo = Meddler { order, rng, changes_left: changes, steady } {
-    expect list(order) != :incomplete
+    outcome = list(order)
+    expect outcome != :incomplete
 
     rows = printed_rows(order)
     expect rows == in_order(order, rows) and Set.of(rows).size == rows.size
     expect FileInfo.steady.all(row => rows.has(row))
+
+    // A change that's made behind the check's back can't be noticed.
+    if FileInfo.has_changed_during_check { return }
+    FileInfo.changes_left = 0
+    expect_shifts_cover(rows, in_order(order, rows_on_disk(order)), outcome)
   }
 }
 
@@ -229,6 +257,24 @@ test "a pass names the folders that have changed since they were last read" {
     change = Change { since_pass: 1, count_before: 10, count_now }
     expect Notes.told.has(:folder_changed(2, path, change))
   }
+}
+
+test "a file that grows after it's listed comes up again, and its first line is reported" {
+  for size in 0..30 { Fs.write_file("t/{size}", "x".repeat(size)) }
+  with Notes = Writer { files: [("t/1", "x".repeat(25))] } {
+    expect list(Order { by: :size }, Budget { ..tiny, range_starts: 10_000 }) == :shifted
+  }
+
+  expect printed_lines().filter(line => line.ends_with("t/1")) == ["1\tt/1", "25\tt/1"]
+  range = ShiftedRange { from: "t/1 (1)", until: "t/2 (2)", lines_before: 1, listed: 1, found: 0 }
+  expect Notes.told.filter(note => note is :shifted(_)) == [:shifted(range)]
+}
+
+test "a new entry in a finished branch is reported, though no pass lists it" {
+  make_daily_folders(_ => 0)
+  with Notes = Writer { files: [("t/0/!", "")] } { expect list(Order { by: :name }) == :shifted }
+  expect printed_lines().size == 420
+  expect Notes.told.any(note => note is :shifted(range) and range.found == range.listed + 1)
 }
 
 test "a pass names only so many changed folders, and counts the rest" {

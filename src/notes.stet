@@ -7,6 +7,9 @@ import ./walker { Problem }
 pub type Note =
   | reading(pass: Int, entries: Int)
   | pass_done(Estimate)
+  | checking(pass: Int, listed: Int)
+  | nothing_shifted
+  | shifted(ShiftedRange)
   | folder_changed(pass: Int, path: Text, Change)
   | more_folders_changed(pass: Int, count: Int)
   | left_out(path: Text, Problem)
@@ -14,6 +17,9 @@ pub type Note =
 
 // Where things stand after a pass that isn't the last.
 pub data Estimate { pass: Int, listed: Int, total: Int, passes_left: Int, time_left: Duration }
+
+// A `ledger.Shift`, with its keys as text.
+pub data ShiftedRange { from: Text?, until: Text?, lines_before: Int, listed: Int, found: Int }
 
 pub port Notes {
   tell(note: Note)
@@ -27,12 +33,17 @@ pub StandardError is Notes {
   }
 }
 
-fn is_progress(note: Note) -> Bool { note is :reading(_, _) | :pass_done(_) }
+fn is_progress(note: Note) -> Bool {
+  note is :reading(_, _) | :pass_done(_) | :checking(_, _) | :nothing_shifted
+}
 
 fn wording(note: Note) -> Text {
   match note {
     :reading(pass, entries) => "pass {pass}: {entries.with_commas()} entries read so far"
     :pass_done(estimate) => estimate.wording()
+    :checking(pass, listed) => "pass {pass}: listed all {listed.with_commas()}, and now checking"
+    :nothing_shifted => "the listing still matches the tree"
+    :shifted(range) => range.wording()
     :folder_changed(pass, path, change) => "pass {pass}: {path} {change_wording(change)}"
     :more_folders_changed(pass, count) => "pass {pass}: {count.with_commas()} more changed too"
     :left_out(path, :unreadable(reason)) => "can't read {path}: {reason}"
@@ -45,6 +56,18 @@ fn Estimate.wording(self) -> Text {
   done = "{@listed.with_commas()} of about {@total.with_commas()} ({@listed * 100 / @total}%)"
   left = "{@passes_left.with_noun("pass", "passes")} and {rough_time(@time_left)}"
   "pass {@pass}: listed {done}, about {left} to go"
+}
+
+fn ShiftedRange.wording(self) -> Text {
+  if @listed == 0 {
+    return "nothing was listed, but the tree now has {entries_wording(@found)}"
+  }
+
+  first = (@lines_before + 1).with_commas()
+  last = (@lines_before + @listed).with_commas()
+  lines = if @listed == 1 { "line {first}" } else { "lines {first} to {last}" }
+  counts = "{@listed.with_commas()} listed, {@found.with_commas()} there now"
+  "{lines} may have shifted ({counts}): from {@from else "the start"} up to {@until else "the end"}"
 }
 
 fn change_wording(change: Change) -> Text {
@@ -76,3 +99,11 @@ expect wording(:pass_done(Estimate {
   passes_left: 6,
   time_left: 90s,
 })) == "pass 2: listed 1,500 of about 6,000 (25%), about 6 passes and 1m 30s to go"
+
+test "a shifted range is given by its lines and its ends" {
+  range = ShiftedRange { from: "t/a", until: none, lines_before: 1024, listed: 8, found: 9 }
+  expect range.wording()
+    == "lines 1,025 to 1,032 may have shifted (8 listed, 9 there now): from t/a up to the end"
+  expect ShiftedRange { ..range, listed: 0 }.wording()
+    == "nothing was listed, but the tree now has 9 entries"
+}

@@ -36,7 +36,8 @@ pub fn Progress.count_entry(edit self) {
   }
 }
 
-// `total` is the number of entries that the first pass found.
+// `total` is the number of entries that the first pass found. `passes_left` leaves out the check at
+// the end, which reads everything, as the first pass did.
 pub fn Progress.end_pass(edit self, listed: Int, total: Int, passes_left: Int) {
   @last_told = Clock.monotonic()
   elapsed = @last_told - @started
@@ -48,7 +49,7 @@ pub fn Progress.end_pass(edit self, listed: Int, total: Int, passes_left: Int) {
     pass: @pass,
     listed,
     total: max(total, listed + 1),  // A growing tree can outrun the first count.
-    passes_left,
-    time_left: typical * passes_left,
+    passes_left: passes_left + 1,
+    time_left: typical * passes_left + @first_pass_took,
   }))
 }

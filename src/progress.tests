@@ -1,7 +1,7 @@
 import tasks
 import ./notes { Estimate, Notes }
 
-test "time left is estimated from the passes after the first" {
+test "time left is estimated from the passes after the first, and includes the check" {
   var progress = Progress.new()
   for index, took in [10s, 2s, 4s] {
     progress.begin_pass()
@@ -10,8 +10,8 @@ test "time left is estimated from the passes after the first" {
   }
 
   told = Notes.tell.calls.map(call => call.args.note)
-  expect told[0] is :pass_done(first) and first.time_left.seconds() == 50 and first.total == 250
-  expect told[2] is :pass_done(third) and third.time_left.seconds() == 9 and third.total > 300
+  expect told[0] is :pass_done(first) and first.time_left.seconds() == 60 and first.total == 250
+  expect told[2] is :pass_done(third) and third.time_left.seconds() == 19 and third.total > 300
 }
 
 test "a long pass says that it's still reading" {
