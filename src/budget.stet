@@ -15,7 +15,7 @@ pub const default_allowance = 16 * mib
 pub type Allowance = Int where it >= min_allowance
 
 // The code, the stack, the allocator's own pages, one read of a folder and one chunk of output.
-// This is measured, and test/memory.sh checks it.
+// This is measured, and test/memory.py checks it.
 const program_memory = 1024 * kib
 
 // Room for this many of the longest path covers the single keys that are kept, such as a window's

@@ -35,6 +35,7 @@ test "progress goes to standard error, unless it's quiet" with scenarios {
     usual = run_command("crowd -m 2M")
     expect usual.stdout.lines().size == 2500
     expect usual.stderr.starts_with("noroom: pass 1: listed ")
+    expect usual.stderr.lines()[0].contains(" passes and up to ")
     expect run_command("crowd -m 2M -q") == CommandResult { stdout: usual.stdout }
   })
 }

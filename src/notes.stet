@@ -54,7 +54,10 @@ fn wording(note: Note) -> Text {
 
 fn Estimate.wording(self) -> Text {
   done = "{@listed.with_commas()} of about {@total.with_commas()} ({@listed * 100 / @total}%)"
-  left = "{@passes_left.with_noun("pass", "passes")} and {rough_time(@time_left)}"
+
+  // After the first pass, nothing is known yet of how much the others can skip.
+  time = "{if @pass == 1 { "up to " } else { "" }}{rough_time(@time_left)}"
+  left = "{@passes_left.with_noun("pass", "passes")} and {time}"
   "pass {@pass}: listed {done}, about {left} to go"
 }
 
