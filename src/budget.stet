@@ -42,7 +42,11 @@ pub fn Budget.of(allowance: Allowance) -> Budget {
 
   usable = min(allowance, key_list.max_memory)
   others = Budget {
-    walk: walker.Limits { longest_path: 3 * kib + usable / 2048, waiting: 64 * kib + usable / 64 },
+    walk: walker.Limits {
+      longest_path: 3 * kib + usable / 2048,
+      waiting: 64 * kib + usable / 64,
+      open_paths: 16 * kib,
+    },
     summaries: min(usable / 16, 64 * mib),  // Unlike the rest, even a small tree pays for these.
     sample: usable / 32,
     range_starts: 16 * kib + usable / 256,
@@ -59,5 +63,5 @@ fn Budget.total(self) -> Int {
 }
 
 expect Budget.of(default_allowance).batch > default_allowance * 2 / 3
-expect Budget.of(min_allowance).batch > min_allowance / 6
+expect Budget.of(min_allowance).batch > min_allowance / 8
 expect Budget.of(Int.max_value()).total() == 1 << 32

@@ -17,21 +17,26 @@ pub type Step =
 
 pub type Problem = unreadable(FsError) | too_deep
 
-// `waiting` is the room for names of subfolders that have been read but not yet visited.
-pub data Limits { longest_path: Size, waiting: Size }
-
-// An open folder on the way down from the top.
-data Level {
-  handle: OpenFile,
-  path_size: Size,
-  waiting_start: Size,  // where its subfolders begin in `Walker.waiting`
-  reading: Reading = :not_started,
+pub data Limits {
+  longest_path: Size,
+  waiting: Size,     // room for the names of subfolders that have been read but not yet visited
+  open_paths: Size,  // room for the paths of open folders, which the runtime keeps
 }
 
-type Reading = not_started | started | broken
+// A folder on the way down from the top. Usually it stays open while its subfolders are walked, so
+// that only one read's worth of them has to wait. Open folders take memory and descriptors, though,
+// so a very deep one is read to its end and closed first.
+data Level {
+  handle: OpenFile?,  // none once it's been read to its end
+  stays_open: Bool,
+  is_started: Bool = false,
+  path_size: Size,
+  waiting_start: Size,  // where its subfolders begin in `Walker.waiting`
+}
 
 pub type Walker {
   top: io.Folder,
+  top_size: Size,  // of its full path
   by: Field,
   limits: Limits,
   pub readonly path: List<u8>,  // below the top, which is ""
@@ -42,18 +47,34 @@ pub type Walker {
 }
 
 // The memory that a walker keeps. Each level adds at least two bytes to the path.
-pub fn Limits.memory(self) -> Int { @longest_path + @waiting + @max_levels() * level_size }
+pub fn Limits.memory(self) -> Int {
+  @longest_path + @waiting + @max_levels() * level_size + @open_paths * handle_bytes_per_path_byte
+}
 
 pub fn Limits.max_levels(self) -> Int { @longest_path / 2 + 2 }
 
-const level_size = 32
+const level_size = 40
+
+// As measured, an open folder costs the runtime up to four times the size of its full path plus
+// this.
+const handle_overhead = 128
+const handle_bytes_per_path_byte = 4
+
+// The system takes just under 4,096 bytes.
+const longest_call_path = 4000
 
 pub fn Walker.new(take top: io.Folder, by: Field, limits: Limits) -> Walker {
   var path = List<u8>(), levels = List<Level>(), waiting = List<u8>()
   path.reserve_exact(limits.longest_path)
   levels.reserve_exact(limits.max_levels())
   waiting.reserve_exact(limits.waiting)
-  Walker { top, by, limits, path, levels, waiting }
+  top_size = if FileInfo.real_path_of(top.handle) is :ok(full) {
+    full.size
+  } else {
+    longest_call_path
+  }
+
+  Walker { top, top_size, by, limits, path, levels, waiting }
 }
 
 // Begins a walk, once the one before it has ended. Its first step is the `:folder` of the top.
@@ -70,12 +91,16 @@ pub fn Walker.next(edit self) -> Step? {
 
   while @levels.last() is some(level) {
     @path.truncate(level.path_size)
+    has_waiting = @waiting.size > level.waiting_start
     step = if @names.pop() is some(entry) {
       @examine(entry)
-    } else if @waiting.size > level.waiting_start {
+    } else if level.handle is not none and not (has_waiting and level.stays_open) {
+      @read_more()
+    } else if has_waiting {
       @take_waiting_folder()
     } else {
-      @read_more()
+      _ = @levels.pop()
+      :left
     }
 
     if step is not none { return step }
@@ -86,55 +111,73 @@ pub fn Walker.next(edit self) -> Step? {
 
 // Goes into the folder of the latest step. If it returns true, a `:left` will follow for it.
 pub fn Walker.enter(edit self) -> Bool {
-  name = @path[(@path.find_last('/') else -1) + 1..]
-
-  // The slash at the end refuses a file that has taken the folder's name.
-  at = if @levels.last() is some(parent) {
-    parent.handle.below(concat([name, "/"]))
-  } else {
-    @top.handle.below([])
+  handle = @open_path() catch reason {
+    // A folder that has been removed or replaced is only a change.
+    if reason is not :missing | :not_folder { @next_step = :problem(:unreadable(reason)) }
+    return false
   }
 
-  match Disk.open(at, :read, :default) {
-    :ok(handle) => {
-      @levels.push(Level { handle, path_size: @path.size, waiting_start: @waiting.size })
-      true
-    }
+  // No folder above this one costs more, so this bounds what they all cost.
+  cost = (@levels.size + 1) * (@top_size + @path.size + handle_overhead)
+  stays_open = @levels.is_empty() or cost <= @limits.open_paths
+  @levels.push(Level { handle, stays_open, path_size: @path.size, waiting_start: @waiting.size })
+  true
+}
+
+// Opens the folder at `path`, from the nearest one above it that's open.
+fn Walker.open_path(self) -> OpenFile {
+  above = @levels.last_where(level => level.stays_open) else return open_folder(@top.handle, [])
+  open_below(above.open_handle(), @path[above.path_size..].strip_prefix("/") else @path)
+}
+
+// A path that's too long for one call is taken in parts.
+fn open_below(folder: OpenFile, path: [u8]) -> OpenFile {
+  var reached: OpenFile? = none, rest = path
+  while rest.size > longest_call_path and rest[..longest_call_path].find_last('/') is some(slash) {
+    reached = open_folder(reached else folder, rest[..slash])
+    rest = rest[slash + 1..]
+  }
+
+  open_folder(reached else folder, rest)
+}
+
+fn open_folder(above: OpenFile, path: [u8]) -> OpenFile {
+  // The slash at the end refuses a file that has taken the folder's name.
+  match Disk.open(
+    above.below(concat([path, if path.is_empty() { "" } else { "/" }])),
+    :read,
+    :default,
+  ) {
+    :ok(handle) => handle
     :failed(reason) => {
-      if not @is_gone(name, reason) { @next_step = :problem(:unreadable(reason)) }
-      false
+      // A link in its place is `:denied`, just as a folder that we may not read is.
+      is_replaced = FileInfo.stat(above.below(path), false) is :ok(found) and found.kind != :folder
+      fail if is_replaced { FsError.not_folder } else { reason }
     }
   }
 }
 
-// Whether a folder failed to open because it was removed or replaced, which is only a change.
-fn Walker.is_gone(self, name: [u8], reason: FsError) -> Bool {
-  if reason is :missing | :not_folder { return true }
-
-  // A link in its place is `:denied`, just as a folder that we may not read is.
-  parent = @levels.last() else return false
-  FileInfo.stat(parent.handle.entry(name), false) is :ok(found) and found.kind != :folder
+fn Level.open_handle(self) -> read OpenFile {
+  @handle else panic("a folder is only closed once nothing more needs it")
 }
 
 fn Walker.read_more(edit self) -> Step? {
   edit level = @levels[@levels.size - 1]
-  if level.reading != :broken {
-    match FileInfo.read_names(level.handle, level.reading == :not_started) {
-      :ok(names) => if not names.is_empty() {
-        level.reading = :started
-        @names = names
-        return none
-      }
-      :failed(:missing) => {}  // The folder was emptied and removed while it was open.
-      :failed(reason) => {
-        level.reading = :broken
-        return :problem(:unreadable(reason))
-      }
+  answer = FileInfo.read_names(level.open_handle(), not level.is_started)
+  level.is_started = true
+  match take answer {
+    :ok(names) => {
+      if names.is_empty() { level.handle = none }
+      @names = names
+      none
+    }
+    :failed(reason) => {
+      level.handle = none
+
+      // It's missing if it was emptied and removed while it was open.
+      if reason is :missing { none } else { :problem(:unreadable(reason)) }
     }
   }
-
-  _ = @levels.pop()  // Dropping it closes the folder.
-  :left
 }
 
 // Returns none if the entry has been removed since its name was read.
@@ -146,7 +189,7 @@ fn Walker.examine(edit self, entry: unix.Entry) -> Step? {
 
   // A listing by name needs no call for each entry, unless the disk doesn't report kinds.
   if @by != :name or kind == :unknown {
-    match FileInfo.stat(@levels[@levels.size - 1].handle.entry(entry.name), false) {
+    match FileInfo.stat(@levels[@levels.size - 1].open_handle().entry(entry.name), false) {
       :ok(metadata) => {
         kind = metadata.kind
         rank = rank_of(metadata, @by)

@@ -11,7 +11,7 @@ fn sample_disk() -> FakeDisk {
 
 with Fs, Disk, FileInfo, FileControl = sample_disk()
 
-const roomy = Limits { longest_path: 100, waiting: 100 }
+const roomy = Limits { longest_path: 100, waiting: 100, open_paths: 1000 }
 
 // Walks "top", and returns its entries and problems in order of path. `enters` is asked about each
 // folder.
@@ -35,7 +35,8 @@ fn walk<E>(by: Field, limits: Limits, enters: fn(Str) -> Bool fails E | io.Error
 
 test "it finds every entry, and follows no link" {
   file_details.make_symlink("../elsewhere", "top/link")
-  expect walk(each(Field.all), roomy, _ => true) == ["a", "b", "b/c", "b/d", "b/d/e", "link"]
+  expect walk(each(Field.all), Limits { ..roomy, open_paths: each(0, 300, 1000) }, _ => true)
+    == ["a", "b", "b/c", "b/d", "b/d/e", "link"]
 }
 
 test "a folder that isn't entered is skipped" {
@@ -73,6 +74,24 @@ test "an entry of unknown kind is examined, and left out if it has gone" {
   }) == ["b"]
 
   expect folders == ["", "b"]
+}
+
+test "a deep tree is walked with few folders open" {
+  name = "d".repeat(100)
+  var folder = io.Folder.open_to_edit("top")
+  for _ in 0..90 {
+    for subfolder in [name, "side"] { folder.make_folders(subfolder, durable: false) }
+    folder = folder.subfolder(name)
+  }
+
+  var most_open = 0
+  seen = walk(:name, Limits { longest_path: 10_000, waiting: 1000, open_paths: 1000 }, _ => {
+    most_open = max(most_open, Disk.open_count())
+    true
+  })
+
+  expect seen.size == 5 + 2 * 90 and not seen.any(line => line.has(':'))
+  expect most_open <= 5
 }
 
 type Replacement = nothing | file | link
