@@ -36,8 +36,68 @@ pub fn Span.timing(self, order: Order, folder: [u8], window: Window) -> Timing {
 
 // Each key in the branch is a rank from `first` to `last`, then `stem`, and then anything.
 fn timing_of(first: [u8], last: [u8], stem: [u8], window: Window) -> Timing {
+  require first.size == last.size
+
+  // A finished branch has nothing in this window or any after it.
+  claim every rank: [u8], rest: [u8] {
+    if result == :finished and is_between(rank, first, last) { rank + stem + rest < window.from }
+  } by {
+    if result == :finished and is_between(rank, first, last) {
+      all_before(rank, last, stem, rest, window.from)
+    }
+  }
+
+  // A branch that's put off has nothing in this window.
+  claim every rank: [u8], rest: [u8] {
+    if result == :later and is_between(rank, first, last) {
+      window.until is some(until) and until <= rank + stem + rest
+    }
+  } by {
+    if is_between(rank, first, last) { none_before(rank, first, stem, rest) }
+  }
+
   highest = concat([last, stem])
   if highest < window.from and not window.from.starts_with(highest) { return :finished }
   if window.until is some(until) and until <= concat([first, stem]) { return :later }
   :due
+}
+
+spec fn is_between(rank: [u8], first: [u8], last: [u8]) -> Bool {
+  rank.size == first.size and first <= rank <= last
+}
+
+proof fn none_before(rank: [u8], first: [u8], stem: [u8], rest: [u8]) {
+  require rank.size == first.size, first <= rank
+  claim first + stem <= rank + stem + rest
+
+  if rank == first {
+    less_past(rank + stem + rest, first + stem, first.size + stem.size)
+  } else {
+    less_before(first + stem, rank + stem + rest, first.size)
+  }
+}
+
+proof fn all_before(rank: [u8], last: [u8], stem: [u8], rest: [u8], from: [u8]) {
+  require rank.size == last.size, rank <= last
+  require last + stem < from, not from.starts_with(last + stem)
+  claim rank + stem + rest < from
+
+  if rank == last {
+    prefix_decides(last + stem, rest, from)
+  } else {
+    less_before(rank + stem + rest, last + stem, last.size)
+  }
+}
+
+proof fn prefix_decides(prefix: [u8], rest: [u8], other: [u8]) {
+  require prefix < other, not other.starts_with(prefix)
+  claim prefix + rest < other
+
+  shared_size = min(prefix.size, other.size)
+  if prefix[..shared_size] == other[..shared_size] {
+    less_past(prefix, other, shared_size)
+  } else {
+    less_before(prefix, other, shared_size)
+    less_before(prefix + rest, other, shared_size)
+  }
 }
