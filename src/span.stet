@@ -52,8 +52,6 @@ fn timing_of(first: [u8], last: [u8], stem: [u8], window: Window) -> Timing {
     if result == :later and is_between(rank, first, last) {
       window.until is some(until) and until <= rank + stem + rest
     }
-  } by {
-    if is_between(rank, first, last) { none_before(rank, first, stem, rest) }
   }
 
   highest = concat([last, stem])
@@ -64,17 +62,6 @@ fn timing_of(first: [u8], last: [u8], stem: [u8], window: Window) -> Timing {
 
 spec fn is_between(rank: [u8], first: [u8], last: [u8]) -> Bool {
   rank.size == first.size and first <= rank <= last
-}
-
-proof fn none_before(rank: [u8], first: [u8], stem: [u8], rest: [u8]) {
-  require rank.size == first.size, first <= rank
-  claim first + stem <= rank + stem + rest
-
-  if rank == first {
-    less_past(rank + stem + rest, first + stem, first.size + stem.size)
-  } else {
-    less_before(first + stem, rank + stem + rest, first.size)
-  }
 }
 
 proof fn all_before(rank: [u8], last: [u8], stem: [u8], rest: [u8], from: [u8]) {
@@ -92,12 +79,4 @@ proof fn all_before(rank: [u8], last: [u8], stem: [u8], rest: [u8], from: [u8]) 
 proof fn prefix_decides(prefix: [u8], rest: [u8], other: [u8]) {
   require prefix < other, not other.starts_with(prefix)
   claim prefix + rest < other
-
-  shared_size = min(prefix.size, other.size)
-  if prefix[..shared_size] == other[..shared_size] {
-    less_past(prefix, other, shared_size)
-  } else {
-    less_before(prefix, other, shared_size)
-    less_before(prefix + rest, other, shared_size)
-  }
 }
