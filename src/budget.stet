@@ -61,7 +61,3 @@ fn Budget.total(self) -> Int {
   ranges = @range_starts + ledger.range_memory
   program_memory + loose_paths * @walk.longest_path + walk + @summaries + @sample + ranges + @batch
 }
-
-expect Budget.of(default_allowance).batch > default_allowance * 2 / 3
-expect Budget.of(min_allowance).batch > min_allowance / 8
-expect Budget.of(Int.max_value()).total() == 1 << 32

@@ -88,25 +88,3 @@ fn rough_time(time: Duration) -> Text {
   if seconds < 3600 { return "{seconds / 60}m {seconds % 60}s" }
   "{seconds / 3600}h {seconds / 60 % 60}m"
 }
-
-test rough_time {
-  1ms   => "1s"
-  61s   => "1m 1s"
-  7380s => "2h 3m"
-}
-
-expect wording(:pass_done(Estimate {
-  pass: 2,
-  listed: 1500,
-  total: 6000,
-  passes_left: 6,
-  time_left: 90s,
-})) == "pass 2: listed 1,500 of about 6,000 (25%), about 6 passes and 1m 30s to go"
-
-test "a shifted range is given by its lines and its ends" {
-  range = ShiftedRange { from: "t/a", until: none, lines_before: 1024, listed: 8, found: 9 }
-  expect range.wording()
-    == "lines 1,025 to 1,032 may have shifted (8 listed, 9 there now): from t/a up to the end"
-  expect ShiftedRange { ..range, listed: 0 }.wording()
-    == "nothing was listed, but the tree now has 9 entries"
-}

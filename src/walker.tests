@@ -54,6 +54,11 @@ test "a failing read is a problem, and isn't taken for the end of the folder" {
   expect walk(:name, roomy, _ => true) == [": unreadable(the system reported an error)"]
 }
 
+test "a folder that's removed while it's open is only a change" {
+  FileInfo.read_names.answer_next(:failed(:missing))
+  expect walk(:name, roomy, _ => true) == []
+}
+
 test "what's over a limit is a problem" {
   expect walk(:name, Limits { ..roomy, longest_path: 3 }, _ => true)
     == ["a", "b", "b/c", "b/d", "b/d/e: too_deep"]

@@ -1,0 +1,34 @@
+import io
+import sim
+import system { FakeDisk }
+import ./order { Order }
+import ./survey { Survey }
+
+expect Budget.of(default_allowance).batch > default_allowance * 2 / 3
+expect Budget.of(min_allowance).batch > min_allowance / 8
+expect Budget.of(Int.max_value()).total() == 1 << 32
+
+// The budget relies on constants for the sizes of records, which a new field would make too small.
+test "each part allocates no more than its share"
+    with Fs, Disk, FileInfo, FileControl = FakeDisk.new() {
+  shares = Budget.of(each(min_allowance, default_allowance))
+  levels = shares.walk.max_levels()
+
+  expect sim.bytes_allocated(() => _ = key_list.KeyList.new(shares.batch)) <= shares.batch
+  expect sim.bytes_allocated(() => _ = Survey.new(shares.sample)) <= shares.sample
+  expect sim.bytes_allocated(() => _ = ledger.Ledger.new(shares.range_starts))
+    <= shares.range_starts + ledger.range_memory
+  expect sim.bytes_allocated(
+    () => _ = branches.Branches.new(Order { by: :age }, shares.summaries, levels)
+  ) <= shares.summaries + branches.memory_for_levels(levels)
+
+  // Leave out what the fake disk allocates, by comparing with a walker that has no room.
+  no_room = walker.Limits { longest_path: 0, waiting: 0, open_paths: 0 }
+  _ = walker_bytes(no_room)
+  expect walker_bytes(shares.walk) - walker_bytes(no_room)
+    <= walker.Limits { ..shares.walk, open_paths: 0 }.memory()
+}
+
+fn walker_bytes(limits: walker.Limits) -> Int {
+  sim.bytes_allocated(() => _ = walker.Walker.new(io.Folder.open_to_read("."), :name, limits))
+}

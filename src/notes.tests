@@ -1,0 +1,39 @@
+import ./branches { Change }
+
+test rough_time {
+  1ms   => "1s"
+  61s   => "1m 1s"
+  7380s => "2h 3m"
+}
+
+expect wording(:pass_done(Estimate {
+  pass: 2,
+  listed: 1500,
+  total: 6000,
+  passes_left: 6,
+  time_left: 90s,
+})) == "pass 2: listed 1,500 of about 6,000 (25%), about 6 passes and 1m 30s to go"
+
+test "a shifted range is given by its lines and its ends" {
+  range = ShiftedRange { from: "t/a", until: none, lines_before: 1024, listed: 8, found: 9 }
+  expect range.wording()
+    == "lines 1,025 to 1,032 may have shifted (8 listed, 9 there now): from t/a up to the end"
+  expect ShiftedRange { ..range, listed: 0 }.wording()
+    == "nothing was listed, but the tree now has 9 entries"
+}
+
+test "one line is given by its number" {
+  range = ShiftedRange { from: none, until: "t/b", lines_before: 0, listed: 1, found: 0 }
+  expect wording(:shifted(range))
+    == "line 1 may have shifted (1 listed, 0 there now): from the start up to t/b"
+}
+
+test "the other notes say what happened, and where" {
+  change = Change { since_pass: 2, count_before: 1, count_now: 1000 }
+  expect wording(:folder_changed(3, "t/a", change))
+    == "pass 3: t/a has changed since pass 2 (had 1 entry, now 1,000)"
+  expect wording(:more_folders_changed(3, 7)) == "pass 3: 7 more changed too"
+  expect wording(:reading(1, 5120)) == "pass 1: 5,120 entries read so far"
+  expect wording(:left_out("t/a", :too_deep))
+    == "can't list t/a: it's nested too deeply for this --memory"
+}
