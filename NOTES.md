@@ -14,3 +14,16 @@ SPEC.md is a short brief, so these were decided without the owner.
 4. However the tree changes, the listing never goes backward or repeats a line.
 5. An entry that stays as it is for the whole run is listed exactly once, whatever happens around it.
 6. If part of the listing no longer matches the tree, or something couldn't be read, I'm told, and the exit code isn't 0.
+
+## Other rules
+- Folders, links and special files are entries too. The listed folder itself isn't. It may be a link, but no link below it is followed.
+- Other disks that are mounted in the tree are entered. The runtime refuses /proc.
+- The last pass can't see a change that's made behind it, or one that was undone before it came.
+- A new entry may go unlisted if its place has been passed, if its branch is skipped, or if it sorts after all that the first pass found. Its range is then reported.
+- A folder's change is reported when it's next read, if it has a summary. Each pass names ten folders and counts the rest. A listing by name notices only names, and one by age or size notices that too.
+- The listing is checked in at most 256 ranges, and neighbors that have shifted are reported as one.
+- Each path that's left out is named once, up to 100 of them. Exit code 3 takes precedence over 1.
+- Fixed memory has to bound the way down a tree. A path below the folder can have 3 KiB plus 1/2048 of the allowance, which is never under 4,096 bytes. The names of subfolders that wait their turn can take 64 KiB plus 1/64 of it. That's a few kilobytes for each level, but all of a folder's once it's dozens of levels down, or a few levels if paths run to thousands of bytes. What doesn't fit is left out as "nested too deeply", and a larger `--memory` lists it.
+- Sizes such as `16M` are powers of 1,024. No more than 4 GiB is used, whatever is allowed. The allowance is reserved as address space at the start, so one that the machine can't give ends the program with 102.
+- A time outside the years 0 to 9999 is shown as `@SECONDS+0.NANOSECONDS` since 1970.
+- A listing that takes one pass and under five seconds prints no progress. The estimate of passes to go includes the last pass.
