@@ -1,0 +1,59 @@
+#!/usr/bin/env python3
+"""Lists a tree with folders that can't be read, or can be read but not searched."""
+import os
+import subprocess
+from common import entries, full_sort, make_file, run
+
+# Without these two capabilities, root is bound by its own files' modes just as any owner is.
+CAPABILITIES = "-dac_override,-dac_read_search"
+UNPRIVILEGED = ["setpriv", "--bounding-set", CAPABILITIES, "--inh-caps", CAPABILITIES]
+wrapper = UNPRIVILEGED if os.geteuid() == 0 else []
+
+MODES = {"shop/locked": 0o000, "shop/search-only": 0o100, "shop/read-only": 0o400}
+
+for folder in MODES:
+    os.makedirs(f"{folder}/sub")
+    make_file(f"{folder}/file")
+    make_file(f"{folder}/sub/file")
+
+# Enough for several passes, each of which meets the same problems again.
+os.makedirs("shop/open")
+for number in range(5000):
+    make_file("shop/open/" + str(number).ljust(200, "x"), number % 7)
+everything = entries("shop")
+
+
+def expect_listing(by, reverse, hidden, named):
+    """The paths that start with one of `hidden` are left out, and each of `named` is told once."""
+    code, lines, notes = run("shop", by, 2, reverse, wrapper=wrapper)
+    visible = [entry for entry in everything if not entry[0].decode().startswith(hidden)]
+    assert code == 3, notes
+    assert lines == full_sort(visible, by, reverse)
+    assert any("pass 2: listed" in note for note in notes), notes
+    assert sorted(note for note in notes if ": listed " not in note) == sorted(
+        f"noroom: can't read {path}: access is denied" for path in named
+    ), notes
+
+
+try:
+    for folder, mode in MODES.items():
+        os.chmod(folder, mode)
+    can_read = subprocess.run([*wrapper, "ls", "shop/locked"], capture_output=True).returncode == 0
+    assert not can_read, "modes have to bind this test"
+
+    unreadable = ["shop/locked", "shop/search-only"]
+    in_unreadable = tuple(f"{folder}/" for folder in unreadable)
+    for reverse in [False, True]:
+        # A folder that can't be searched gives its names, but not their ages, sizes or contents.
+        expect_listing(
+            "name", reverse, (*in_unreadable, "shop/read-only/sub/"), [*unreadable, "shop/read-only/sub"]
+        )
+        for by in ["age", "size"]:
+            named = [*unreadable, "shop/read-only/sub", "shop/read-only/file"]
+            expect_listing(by, reverse, (*in_unreadable, "shop/read-only/"), named)
+
+    for top in MODES:
+        assert run(top, "name", 2, wrapper=wrapper) == (2, [], [f'noroom: "{top}": access is denied'])
+finally:
+    for folder in MODES:
+        os.chmod(folder, 0o700)
