@@ -16,11 +16,17 @@ pub type Allowance = Int where it >= min_allowance
 
 // The code, the stack, the allocator's own pages, one read of a folder and one chunk of output.
 // This is measured, and test/memory.py checks it.
-const program_memory = 1024 * kib
+const program_memory = 928 * kib
 
 // Room for this many of the longest path covers the single keys that are kept, such as a window's
 // ends, and the text of one line or note, in which escaping can make a path four times as long.
-const loose_paths = 40
+// This is measured too, and test/allowances.py checks it.
+const loose_paths = 64
+
+// Once the runtime's small allocations pass 1.5 MiB, it takes memory for them a whole huge page at
+// a time. That has been seen with paths of 22 KiB, and there's room for a page from 15 KiB on. It's
+// phased in so that a larger allowance never makes for a smaller batch.
+fn huge_page_room(longest_path: Int) -> Int { ((longest_path - 13 * kib) * 1024).clamp(0, 2 * mib) }
 
 pub data Budget {
   walk: walker.Limits,
@@ -59,5 +65,6 @@ pub fn Budget.of(allowance: Allowance) -> Budget {
 fn Budget.total(self) -> Int {
   walk = @walk.memory() + branches.memory_for_levels(@walk.max_levels())
   ranges = @range_starts + ledger.range_memory
-  program_memory + loose_paths * @walk.longest_path + walk + @summaries + @sample + ranges + @batch
+  loose = loose_paths * @walk.longest_path + huge_page_room(@walk.longest_path)
+  program_memory + loose + walk + @summaries + @sample + ranges + @batch
 }

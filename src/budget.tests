@@ -32,3 +32,9 @@ test "each part allocates no more than its share"
 fn walker_bytes(limits: walker.Limits) -> Int {
   sim.bytes_allocated(() => _ = walker.Walker.new(io.Folder.open_to_read("."), :name, limits))
 }
+
+test "a larger allowance never makes for a smaller batch" {
+  for megabytes in 2..200 {
+    expect Budget.of((megabytes + 1) * mib).batch > Budget.of(megabytes * mib).batch
+  }
+}

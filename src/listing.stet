@@ -52,7 +52,6 @@ pub fn print_tree(take top: io.Folder, format: Format, budget: Budget) -> Outcom
   var listing = Listing {
     format,
     walker: Walker.new(top, format.order.by, budget.walk),
-    batch: Batch.new(budget.batch),
     survey: Survey.new(budget.sample),
     branches: Branches.new(format.order, budget.summaries, budget.walk.max_levels()),
     printer: Printer.new(format),
@@ -60,6 +59,9 @@ pub fn print_tree(take top: io.Folder, format: Format, budget: Budget) -> Outcom
     problems: Problems.new(),
     progress: Progress.new(),
     seed: Random.bytes(8).load_le64(0),
+
+    // This comes last, since the runtime may round up to huge pages once it has given out 32 MiB.
+    batch: Batch.new(budget.batch),
   }
 
   listing.walk(:survey)

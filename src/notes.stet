@@ -1,5 +1,4 @@
 // What the program says beside the listing, and how it's worded.
-import io
 import ./branches { Change }
 import ./walker { Problem }
 
@@ -29,7 +28,11 @@ pub data StandardError { shows_progress: Bool }
 
 pub StandardError is Notes {
   fn tell(self, note: Note) {
-    if @shows_progress or not is_progress(note) { io.print_error("noroom: {wording(note)}") }
+    if is_progress(note) and not @shows_progress { return }
+
+    // A note can be eight times as long as the longest path, and the budget has no room for the
+    // copies that `io.print_error` would make. If it can't be written, there's nowhere to say so.
+    _ = Stderr.write(concat(["noroom: ", wording(note), "\n"]))
   }
 }
 

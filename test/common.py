@@ -1,5 +1,6 @@
 """What the Python scripts share: running the built program, and a plain sort to compare it with."""
 import os
+import select
 import subprocess
 import time
 
@@ -16,6 +17,35 @@ def run(top, by, memory_mb, reverse=False, raw=True, wrapper=()):
     print(top, *options, f"peaked at {peak_kb} KB")
     assert int(peak_kb) <= memory_mb * 1024
     return done.returncode, done.stdout.split(b"\0" if raw else b"\n")[:-1], notes
+
+
+def watch(arguments, on_lines=lambda count: None):
+    """Runs the program as our own child, and tells `on_lines` how many lines it has printed so far.
+
+    Returns the exit code, the number of lines, and its peaks in KB: resident, and of address space.
+    """
+    pipe_both = {"stdout": subprocess.PIPE, "stderr": subprocess.PIPE, "bufsize": 0}
+    with subprocess.Popen([PROGRAM, *arguments], **pipe_both) as program:
+        pipes, lines = [program.stdout, program.stderr], 0
+        while pipes:
+            for pipe in select.select(pipes, [], [])[0]:
+                with open(f"/proc/{program.pid}/status") as status:
+                    fields = {name: values for name, *values in map(str.split, status)}
+                if "VmHWM:" in fields:  # It's not there once the program has ended.
+                    peaks = int(fields["VmHWM:"][0]), int(fields["VmPeak:"][0])
+
+                chunk = pipe.read(1 << 16)
+                if not chunk:
+                    pipes.remove(pipe)
+                elif pipe is program.stdout:
+                    lines += chunk.count(b"\n")
+                    on_lines(lines)
+    return program.returncode, lines, *peaks
+
+
+def become_large():
+    """The runtime uses huge pages more freely if its parent's memory has ever been this large."""
+    bytearray(b"x") * (512 << 20)
 
 
 def entries(top):
@@ -54,3 +84,18 @@ def make_file(path, size=0, seconds=None, folder=None):
     if seconds is not None:
         os.utime(handle, (seconds, seconds))
     os.close(handle)
+
+
+def descend(handle, name):
+    os.mkdir(name, dir_fd=handle)
+    below = os.open(name, os.O_RDONLY, dir_fd=handle)
+    os.close(handle)
+    return below
+
+
+def make_chain(top, name, depth):
+    os.makedirs(top)
+    handle = os.open(top, os.O_RDONLY)
+    for _ in range(depth):
+        handle = descend(handle, name)
+    return handle

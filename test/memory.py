@@ -2,22 +2,7 @@
 """Lists trees that are shaped to strain each share of the least allowance."""
 import os
 import subprocess
-from common import entries, full_sort, make_file, run
-
-
-def descend(handle, name):
-    os.mkdir(name, dir_fd=handle)
-    below = os.open(name, os.O_RDONLY, dir_fd=handle)
-    os.close(handle)
-    return below
-
-
-def make_chain(top, name, depth):
-    os.makedirs(top)
-    handle = os.open(top, os.O_RDONLY)
-    for _ in range(depth):
-        handle = descend(handle, name)
-    return handle
+from common import descend, entries, full_sort, make_chain, make_file, run
 
 
 def expect_full_sort(top, memory_mb):

@@ -1,0 +1,57 @@
+#!/usr/bin/env python3
+"""Checks the memory at allowances from the least to the greatest.
+
+Filling every share of a large allowance takes millions of entries (slow/full_batches.py). So besides
+the real peak, this estimates the peak if the program touched all the memory that it reserved.
+"""
+import os
+import subprocess
+from common import become_large, make_chain, make_file, watch
+
+FILES = 2200  # A batch has room for fewer than this many of the longest paths.
+
+
+def measure(memory_mb, path_size, options):
+    """Returns the peaks for paths of about this size, in which every byte needs an escape."""
+    depth = path_size // 256 - 1
+    bottom = make_chain("long", b"\x01" * 255, depth)
+    names = [b"\x02" * 240 + b"%05d" % number for number in range(FILES)]
+    for name in names:
+        make_file(name, seconds=0, folder=bottom)
+
+    # Removing a file that's been listed brings the longest kind of note, which has two paths.
+    doomed = [names[FILES // 2]]
+
+    def remove_once_listed(lines):
+        if doomed and lines > depth + FILES * 2 // 3:
+            os.remove(doomed.pop(), dir_fd=bottom)
+
+    code, lines, *peaks = watch(["long", "--memory", f"{memory_mb}M", *options], remove_once_listed)
+    assert (code, lines) == (1, depth + FILES)
+    os.close(bottom)
+    subprocess.run(["rm", "-rf", "long"], check=True)
+    return peaks
+
+
+def longest_path(memory_mb):
+    return 3 * 1024 + memory_mb * 1024 * 1024 // 2048  # As NOTES.md gives it.
+
+
+def expect_all_fit(options, never_touched):
+    runs = [(memory_mb, longest_path(memory_mb)) for memory_mb in [2, 3, 5, 8, 16, 20, 40, 64, 128]]
+    runs += [(memory_mb, 4096) for memory_mb in [256, 1024, 4096, 100_000]]
+    for memory_mb, path_size in runs:
+        resident, reserved = measure(memory_mb, path_size, options)
+        at_worst = reserved - never_touched
+        print(f"{memory_mb}M", *options, f"peaked at {resident} KB, and could at {at_worst} KB")
+        assert max(resident, at_worst) <= min(memory_mb, 4096) * 1024
+
+
+try:
+    # Some address space is never touched, such as most of the stack's. It's the same at any allowance.
+    resident, reserved = measure(2, longest_path(2), [])
+    expect_all_fit([], reserved - resident)
+    become_large()
+    expect_all_fit(["--by", "age", "--reverse"], reserved - resident)
+finally:
+    subprocess.run(["rm", "-rf", "long"])  # Not every way of cleaning up goes this deep.
