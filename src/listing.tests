@@ -210,17 +210,21 @@ test "a changing tree never goes backward, loses no steady entry, and is reporte
 
 // Skipping
 
-// Twenty folders of twenty files. Each folder's files are the same size as each other.
-fn make_daily_folders(size_of: fn(Int) -> Int) {
+// Twenty folders of twenty files. Each folder's files are the same size and age as each other.
+fn make_daily_folders(rank_of: fn(Int) -> Int) {
   for day in 0..20 {
-    for file in 0..20 { Fs.write_file("t/{day}/{file}", "x".repeat(size_of(day))) }
+    modified = FileTime.from_seconds(rank_of(day))
+    for file in 0..20 {
+      Fs.write_file("t/{day}/{file}", "x".repeat(rank_of(day)))
+      file_details.set_times("t/{day}/{file}", modified, modified)
+    }
   }
 }
 
 test "a pass reads only the few branches that have something for it" {
-  order = Order { by: each(:name, :size), is_reversed: each(false, true) }
-  do_sizes_tie = each(false, true)
-  make_daily_folders(day => if do_sizes_tie { 1 } else { day * 7 % 20 })
+  order = Order { by: each(:name, :age, :size), is_reversed: each(false, true) }
+  do_ranks_tie = each(false, true)
+  make_daily_folders(day => if do_ranks_tie { 1 } else { day * 7 % 20 })
 
   expect list(order, Budget { ..tiny, summaries: 10_000, sample: 20_000 }) == :exact
   passes = Notes.told.count(note => note is :pass_done(_)) + 1
