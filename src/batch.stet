@@ -5,7 +5,15 @@ import ./key_list { KeyList }
 // The keys from `from` up to, but not including, `until`. With no `until`, it runs to the end.
 pub data Window { from: List<u8> = [], until: List<u8>? = none }
 
+pub spec fn Window.includes(self, key: [u8]) -> Bool { @from <= key and @ends_after(key) }
+
+pub spec fn Window.ends_after(self, key: [u8]) -> Bool {
+  if @until is some(end) { key < end } else { true }
+}
+
 pub fn Window.has(self, key: [u8]) -> Bool {
+  claim result == @includes(key)
+
   key >= @from[..] and not (@until is some(end) and key >= end[..])
 }
 

@@ -5,8 +5,8 @@
 // branch again. When there's no room for all, those of the largest branches are kept.
 import sha256
 import ./batch { Window }
-import ./order { Order }
-import ./span { Span, every_rank }
+import ./order { Order, Rank, is_below }
+import ./span { Span, Timing, every_rank, every_rank_covers }
 import ./tally { Tally }
 
 // What's known of a folder and everything below it.
@@ -35,6 +35,52 @@ const summary_size = 88
 const ways = 8
 
 pub type Branches { order: Order, summaries: List<Summary?>, open: List<OpenFolder> }
+  claim @summaries.size >= ways
+
+  // A folder has one summary at most, and it's where it will be looked for. So none is left stale.
+  claim every at in 0..@summaries.size {
+    if @summaries[at] is some(summary) {
+      first = first_slot(summary.id, @summaries.size)
+      first <= at < first + ways
+    }
+  }
+
+  claim every at in 0..@summaries.size, other in 0..@summaries.size {
+    if @summaries[at] is some(a) and @summaries[other] is some(b) and a.id == b.id { at == other }
+  }
+
+// Whether what's remembered of a folder leaves open that it has this key still to be listed. That's
+// so of any key if nothing is remembered.
+pub spec fn Branches.allows(self, folder: FolderId, key: [u8]) -> Bool {
+  every slot in @summaries {
+    if slot is some(summary) and summary.id == folder { summary.branch.covers(@order, key) }
+  }
+}
+
+// Whether the summary that's being made of the deepest open folder covers a key.
+pub spec fn Branches.has_noted(self, key: [u8]) -> Bool {
+  if @open.size > 0 { @open[@open.size - 1].branch.covers(@order, key) }
+}
+
+spec fn Branch.covers(self, order: Order, key: [u8]) -> Bool {
+  @unlisted is some(span) and span.covers(order, key)
+}
+
+// Whether the open folders up to `depth` still cover all that they did.
+spec fn Branches.extends(self, earlier: Branches, depth: Int) -> Bool {
+  @order == earlier.order
+    and depth <= @open.size
+    and depth <= earlier.open.size
+    and every level in 0..depth, key: [u8] {
+      if earlier.open[level].branch.covers(@order, key) { @open[level].branch.covers(@order, key) }
+    }
+}
+
+spec fn Branches.only_adds_to(self, earlier: Branches) -> Bool {
+  @summaries == earlier.summaries
+    and @open.size == earlier.open.size
+    and @extends(earlier, @open.size)
+}
 
 pub fn memory_for_levels(levels: Int) -> Int { levels * open_folder_size }
 
@@ -49,8 +95,29 @@ pub fn Branches.new(order: Order, memory: Size, max_levels: Size) -> Branches {
 
 // Returns true if the folder has nothing for this window. Its summary then stands in for it.
 pub fn Branches.skip(edit self, folder: [u8], window: Window) -> Bool {
+  claim @only_adds_to(old self)
+
+  // Take any entry below a skipped folder that its summary allows. It isn't in the window, and if
+  // it's still to come, the folder above won't forget it.
+  claim every rank: Rank, path: [u8] {
+    key = @order.key_of(rank, path)
+    if result and @order.by.takes(rank) and is_below(path, folder) and @allows(id_of(folder), key) {
+      not window.includes(key) and (key < window.from or @has_noted(key))
+    }
+  }
+
   known = @summary_of(id_of(folder))?.branch else Branch { unlisted: every_rank }
-  match known.unlisted?.timing(@order, folder, window) else :finished {
+  timing = known.unlisted?.timing(@order, folder, window) else Timing.finished
+  prove every rank: Rank, path: [u8] {
+    key = @order.key_of(rank, path)
+    if @order.by.takes(rank) and is_below(path, folder) and @allows(id_of(folder), key) {
+      known.covers(@order, key) and timing.is_true_of(key, window)
+    }
+  } by {
+    if @order.by.takes(rank) { every_rank_covers(@order, @order.key_of(rank, path)) }
+  }
+
+  match timing {
     :due => return false
     :finished => @add_to_open(Branch { weight: known.weight })
     :later => @add_to_open(known)
@@ -59,18 +126,47 @@ pub fn Branches.skip(edit self, folder: [u8], window: Window) -> Bool {
   true
 }
 
-pub fn Branches.enter(edit self) { @open.push(OpenFolder {}) }
+pub fn Branches.enter(edit self) {
+  claim @summaries == old @summaries and @open.size == old @open.size + 1
+  claim @extends(old self, old @open.size)
+
+  @open.push(OpenFolder {})
+}
 
 pub fn Branches.add_entry(edit self, key: [u8], hash: u64, window: Window) {
+  claim @only_adds_to(old self)
+  claim key < window.from or @has_noted(key)
+
   @open[@open.size - 1].own.add(hash)
   unlisted: Span? = if key >= window.from[..] { Span.of_key(@order, key) } else { none }
   @add_to_open(Branch { unlisted, weight: 1 })
 }
 
 // Something couldn't be read, and might have any rank, so every pass will try it again.
-pub fn Branches.add_unknown(edit self) { @add_to_open(Branch { unlisted: every_rank }) }
+pub fn Branches.add_unknown(edit self) {
+  claim @only_adds_to(old self)
+  claim every key: [u8] {
+    if key.size >= @order.by.rank_size { @has_noted(key) }
+  } by {
+    if key.size >= @order.by.rank_size { every_rank_covers(@order, key) }
+  }
+
+  @add_to_open(Branch { unlisted: every_rank })
+}
 
 pub fn Branches.leave(edit self, folder: [u8], pass: Int) -> Change? {
+  claim @open.size == old @open.size - 1 and @extends(old self, @open.size)
+
+  // What was noted in a folder is allowed by its summary, and is noted in the folder above.
+  claim every key: [u8] {
+    if (old self).has_noted(key) { @allows(id_of(folder), key) and @has_noted(key) }
+  }
+
+  // The summaries of other folders may be forgotten, but never rule out more than they did.
+  claim every other: FolderId, key: [u8] {
+    if other != id_of(folder) and (old self).allows(other, key) { @allows(other, key) }
+  }
+
   done = @open.pop() else panic("a folder is only left after it was entered")
   @add_to_open(done.branch)
 
@@ -83,6 +179,11 @@ pub fn Branches.leave(edit self, folder: [u8], pass: Int) -> Change? {
 }
 
 fn Branches.add_to_open(edit self, part: Branch) {
+  claim @only_adds_to(old self)
+  claim every key: [u8] {
+    if part.covers(@order, key) { @has_noted(key) }
+  }
+
   if @open.is_empty() { return }  // The top is part of nothing.
   edit whole = @open[@open.size - 1].branch
   whole.weight += part.weight
@@ -95,18 +196,28 @@ fn id_of(folder: [u8]) -> FolderId {
   id
 }
 
-fn Branches.first_slot(self, id: FolderId) -> Int {
-  Int(id.load_le64(0) % u64(@summaries.size - ways + 1))
+fn first_slot(id: FolderId, slot_count: Size) -> Int {
+  require slot_count >= ways
+
+  Int(id.load_le64(0) % u64(slot_count - ways + 1))
 }
 
 fn Branches.summary_of(self, id: FolderId) -> Summary? {
-  first = @first_slot(id)
+  claim if result is some(summary) { summary.id == id and @summaries.has(summary) }
+
+  first = first_slot(id, @summaries.size)
   try @summaries[first..first + ways].first_where(slot => slot?.id == id)
 }
 
 // Replaces the folder's earlier summary, or else the lightest near it, if that's lighter.
 fn Branches.keep(edit self, summary: Summary) {
-  first = @first_slot(summary.id)
+  claim @order == old @order and @open == old @open and @summaries.size == old @summaries.size
+  claim every at in 0..@summaries.size {
+    @summaries[at] == summary
+      or (@summaries[at] == (old @summaries)[at] and @summaries[at]?.id != summary.id)
+  }
+
+  first = first_slot(summary.id, @summaries.size)
   edit slots = @summaries[first..first + ways]
   if slots.find_where(slot => slot?.id == summary.id) is some(own) {
     slots[own] = summary

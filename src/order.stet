@@ -65,6 +65,8 @@ pub spec fn Field.takes(self, rank: Rank) -> Bool {
 }
 
 pub spec fn Order.key_of(self, rank: Rank, path: [u8]) -> [u8] {
+  claim if @by.takes(rank) { result.size >= @by.rank_size + path.size }
+
   plain = rank_bytes(rank) + path
   if @is_reversed { inverted(plain) + [reversed_end] } else { plain }
 }
