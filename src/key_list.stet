@@ -20,11 +20,35 @@ pub type KeyList {
   // A list never outgrows the room that it reserved.
   claim @bytes.size <= @byte_room and @slots.size <= @key_room
 
+  // Each key has bytes of its own.
+  claim every slot in @slots { slot.at + slot.size <= @bytes.size }
+  claim are_all_apart(@slots)
+
+spec fn are_all_apart(slots: [Slot]) -> Bool {
+  every i in 0..slots.size, j in 0..slots.size {
+    if i != j { are_apart(slots[i], slots[j]) }
+  }
+}
+
+spec fn are_apart(a: Slot, b: Slot) -> Bool { a.at + a.size <= b.at or b.at + b.size <= a.at }
+
+// The keys, as a plain list.
+pub spec fn KeyList.items(self) -> [[u8]] {
+  claim every key in result { key.size <= max_memory }
+
+  @slots.map(slot => bytes_of(@bytes, slot))
+}
+
+spec fn bytes_of(bytes: [u8], slot: Slot) -> [u8] {
+  if slot.at + slot.size <= bytes.size { bytes[slot.at..slot.at + slot.size] } else { [] }
+}
+
 // A fifth of the memory goes to slots, which suits keys of 32 bytes. The split is fixed because
 // pages that have been touched stay resident: if it followed the keys, a pass of short ones and a
 // pass of long ones would together take more than `memory`.
 pub fn KeyList.new(memory: Memory) -> KeyList {
   claim result.byte_room + result.key_room * slot_size <= memory
+  claim result.items().size == 0
 
   key_room = memory / 5 / slot_size
   byte_room = memory - key_room * slot_size
@@ -34,9 +58,17 @@ pub fn KeyList.new(memory: Memory) -> KeyList {
   KeyList { bytes, slots, byte_room, key_room }
 }
 
-pub fn KeyList.count(self) -> Size { @slots.size }
+pub fn KeyList.count(self) -> Size {
+  claim result == @items().size
 
-pub fn KeyList.key(self, index: Int) -> [u8] { key_in(@bytes, @slots[index]) }
+  @slots.size
+}
+
+pub fn KeyList.key(self, index: Int) -> [u8] {
+  claim 0 <= index < @items().size and result == @items()[index]
+
+  key_in(@bytes, @slots[index])
+}
 
 inline fn key_in(bytes: [u8], slot: Slot) -> [u8] { bytes[slot.at..Int(slot.at) + slot.size] }
 
@@ -46,12 +78,15 @@ pub fn KeyList.has_room_for(self, key: [u8]) -> Bool {
 
 pub fn KeyList.push(edit self, key: [u8]) {
   require @has_room_for(key)
+  claim @items() == (old self).items() + [key]
 
   @slots.push(Slot { at: u32(@bytes.size), size: u32(key.size) })
   @bytes.extend(key)
 }
 
 pub fn KeyList.clear(edit self) {
+  claim @items().size == 0
+
   @bytes.clear()
   @slots.clear()
 }
@@ -60,9 +95,24 @@ pub fn KeyList.clear(edit self) {
 // the others, so this can't be used once `sort` has reordered the slots.
 pub fn KeyList.retain(edit self, keep: fn(Int, [u8]) -> Bool) {
   require @slots.is_sorted_by(slot => slot.at)
+  claim @items() == those_kept((old self).items(), (old self).items().size, keep)
 
+  spec before = self
+  prove every i in 0..@slots.size, j in i..@slots.size { @slots[i].at <= @slots[j].at }
   var kept = 0, end = 0
   for index in 0..@slots.size {
+    invariant 0 <= kept <= index and 0 <= end <= @bytes.size
+    invariant @slots.size == before.slots.size and @bytes.size == before.bytes.size
+    invariant every i in index..@slots.size { @slots[i] == before.slots[i] }
+    invariant every i in index..@slots.size { @slots[i].size == 0 or end <= @slots[i].at }
+    invariant every i in end..@bytes.size { @bytes[i] == before.bytes[i] }
+    invariant every i in 0..kept { @slots[i].at + @slots[i].size <= end }
+    invariant every i in 0..kept, j in 0..i { @slots[j].at + @slots[j].size <= @slots[i].at }
+    invariant kept == those_kept(before.items(), index, keep).size
+    invariant every i in 0..kept {
+      bytes_of(@bytes, @slots[i]) == those_kept(before.items(), index, keep)[i]
+    }
+
     slot = @slots[index]
     if not keep(index, key_in(@bytes, slot)) { continue }
     @bytes.copy_items(slot.at, end, slot.size)
@@ -75,12 +125,43 @@ pub fn KeyList.retain(edit self, keep: fn(Int, [u8]) -> Bool) {
   @bytes.truncate(end)
 }
 
+// Those of the first `count` keys for which `keep` returns true.
+pub spec fn those_kept(keys: [[u8]], count: Int, keep: fn(Int, [u8]) -> Bool) -> [[u8]] {
+  require every key in keys { key.size <= max_memory }
+
+  if count <= 0 or count > keys.size { return [] }
+  earlier = those_kept(keys, count - 1, keep)
+  if keep(count - 1, keys[count - 1]) { earlier + [keys[count - 1]] } else { earlier }
+}
+
 // The standard sort is stable, and would allocate a second list of slots.
 pub fn KeyList.sort(edit self) {
-  sorted.sort_unstable(edit @slots, (a, b) => key_in(@bytes, a) < key_in(@bytes, b))
+  claim is_permutation(@items(), (old self).items())
+
+  spec before = @slots
+  sorted.sort_unstable(edit @slots, (a, b) => is_before(@bytes, a, b))
+  proof permutation_all(@slots, before, slot => slot.at + slot.size <= @bytes.size)
+  proof stay_apart(@slots, before)
+  proof permutation_map(@slots, before, slot => bytes_of(@bytes, slot))
+}
+
+// KeyList's claim puts every slot in range, but the sort's own proof needs this never to panic.
+fn is_before(bytes: [u8], a: Slot, b: Slot) -> Bool {
+  claim never panics
+
+  Int(a.at) + a.size <= bytes.size
+    and Int(b.at) + b.size <= bytes.size
+    and key_in(bytes, a) < key_in(bytes, b)
 }
 
 // Returns how many keys of a sorted list are at or before `key`.
 pub fn KeyList.count_through(self, key: [u8]) -> Size {
   @slots.partition_point(slot => key_in(@bytes, slot) <= key)
+}
+
+proof fn stay_apart(slots: [Slot], before: [Slot]) {
+  require is_permutation(slots, before), are_all_apart(before)
+  claim are_all_apart(slots)
+
+  permutation_all_pairs(slots, before, (a, b) => are_apart(a, b))
 }
