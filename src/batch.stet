@@ -17,45 +17,67 @@ pub fn Window.has(self, key: [u8]) -> Bool {
   key >= @from[..] and not (@until is some(end) and key >= end[..])
 }
 
-// Holds every key that was offered since `start` and is in the window as it now stands.
-pub type Batch { pub readonly window: Window, pub readonly keys: KeyList }
+pub type Batch {
+  pub readonly window: Window,
+  pub readonly keys: KeyList,
+  pub readonly offered: ProofOnly<List<List<u8>>> = proof_only([]),  // since `start`
+}
+  // It holds every key that was offered and is in the window as it now stands, and no other.
+  claim every key: [u8] {
+    @keys.items().has(key) == (@offered.has(key) and @window.includes(key))
+  }
 
 // How many keys are looked at to choose where a full batch is cut.
 const probe_count = 255
 
 // `memory` has to hold any two of the keys that will be offered.
 pub fn Batch.new(memory: key_list.Memory) -> Batch {
+  claim result.window == Window {} and result.offered.size == 0
+
   Batch { window: Window {}, keys: KeyList.new(memory) }
 }
 
 pub fn Batch.start(edit self, take window: Window) {
+  claim @window == old window and @offered.size == 0
+
   @window = window
+  @offered = proof_only([])
   @keys.clear()
 }
 
 pub fn Batch.offer(edit self, key: [u8]) {
+  claim @offered == old @offered + [key] and @window.from == old @window.from
+
   while @window.has(key) {
     if @keys.has_room_for(key) {
       @keys.push(key)
-      return
+      break
     }
 
     @narrow()
   }
+
+  @offered = proof_only(@offered + [key])
 }
 
 // Leaves about the last eighth of the keys for a later pass. It drops at least one, and if they're
 // all different it keeps at least one, so that every pass gets somewhere.
 fn Batch.narrow(edit self) {
   require @keys.count() >= 2
+  claim @offered == old @offered and @window.from == old @window.from
 
   count = min(@keys.count(), probe_count)
   var probes = List.filled_by(count, index => @keys.key(index * @keys.count() / count))
   probes.sort()
   cut = copy probes[count * 7 / 8]
+  prove @keys.items().has(cut)
   @keys.retain((_, key) => key < cut[..])
   @window.until = cut
 }
 
 // Call this when the pass is over. A key that was offered twice is still there twice.
-pub fn Batch.sort(edit self) { @keys.sort() }
+pub fn Batch.sort(edit self) {
+  claim @offered == old @offered and @window == old @window
+
+  @keys.sort()
+}

@@ -128,6 +128,11 @@ pub fn KeyList.retain(edit self, keep: fn(Int, [u8]) -> Bool) {
 // Those of the first `count` keys for which `keep` returns true.
 pub spec fn those_kept(keys: [[u8]], count: Int, keep: fn(Int, [u8]) -> Bool) -> [[u8]] {
   require every key in keys { key.size <= max_memory }
+  claim every key: [u8] {
+    if count <= keys.size {
+      result.has(key) == any i in 0..count { keys[i] == key and keep(i, keys[i]) }
+    }
+  }
 
   if count <= 0 or count > keys.size { return [] }
   earlier = those_kept(keys, count - 1, keep)
