@@ -22,10 +22,16 @@ pub type Batch {
   pub readonly keys: KeyList,
   pub readonly offered: ProofOnly<List<List<u8>>> = proof_only([]),  // since `start`
 }
+  claim every key in @offered { key.size <= Size.max_items() }
+
   // It holds every key that was offered and is in the window as it now stands, and no other.
   claim every key: [u8] {
     @keys.items().has(key) == (@offered.has(key) and @window.includes(key))
   }
+
+pub spec fn Batch.has_missed(self, key: [u8]) -> Bool {
+  @window.includes(key) and not @offered.has(key)
+}
 
 // How many keys are looked at to choose where a full batch is cut.
 const probe_count = 255

@@ -45,6 +45,24 @@ type Listing {
   seed: u64,                 // for hashing keys, so that nobody can choose names that hash alike
   folders_changed: Int = 0,  // in this pass
   key: List<u8> = [],        // the current entry's
+
+  // The keys that the first pass found, less any that weren't found again by the pass for their
+  // window. On a still tree, that's all of them.
+  owed: ProofOnly<List<List<u8>>> = proof_only([]),
+}
+
+// Whether every key that's owed has been printed, as far as the latest window goes.
+spec fn Listing.is_up_to_date(self) -> Bool {
+  every key in @owed {
+    if @batch.window.ends_after(key) { @has_printed(key) }
+  }
+}
+
+// No entry has an empty key, and the printer would take one for a repeat.
+spec fn Listing.has_printed(self, key: [u8]) -> Bool { key.size == 0 or @printer.printed.has(key) }
+
+spec fn Listing.has_surveyed(self, keys: [List<u8>]) -> Bool {
+  every key in keys { key <= @survey.last_key }
 }
 
 // Fails only if the output is lost.
@@ -64,21 +82,70 @@ pub fn print_tree(take top: io.Folder, format: Format, budget: Budget) -> Outcom
     batch: Batch.new(budget.batch),
   }
 
-  listing.walk(:survey)
-  listing.survey.finish()
-  listing.print_batch()
-  while listing.next_window() is some(window) {
-    listing.estimate_rest(window.from)
-    listing.batch.start(window)
-    listing.walk(:list)
-    listing.print_batch()
+  listing.print_in_passes()
+  listing.check()
+}
+
+fn Listing.print_in_passes(edit self) {
+  proved require @batch.window.from.size == 0 and @batch.offered.size == 0
+
+  // Each window begins exactly where the one before it ended.
+  claim before Batch.start(batch, window) { batch.window.until == window.from }
+
+  // So the windows leave no hole, and they don't stop short: every key that's owed is printed.
+  claim if succeeds {
+    every key in @owed { @has_printed(key) }
   }
 
-  listing.check()
+  @walk(:survey)
+  @owed = proof_only(@batch.offered)
+  @survey.finish()
+  @end_pass()
+  while @next_window() is some(window) {
+    invariant @is_up_to_date() and @has_surveyed(@owed)
+
+    @estimate_rest(window.from)
+    @batch.start(window)
+    @walk(:list)
+    @end_pass()
+  }
+}
+
+fn Listing.end_pass(edit self) {
+  proved require every key in @owed {
+    if key < @batch.window.from { @has_printed(key) }
+  }
+
+  claim if succeeds { @is_up_to_date() }
+
+  // A key only stops being owed if the pass for its window didn't find it.
+  claim @owed == (old @owed).filter(key => not @batch.has_missed(key))
+
+  @owed = proof_only(@owed.filter(key => not @batch.has_missed(key)))
+  prove every key in @owed {
+    if @batch.window.ends_after(key) {
+      @has_printed(key) or (@batch.offered.has(key) and @batch.window.includes(key))
+    }
+  }
+
+  spec before = self
+  @print_batch()
+  prove every key in @owed {
+    if @batch.window.ends_after(key) { @has_printed(key) }
+  } by {
+    prove if before.has_printed(key) { @has_printed(key) }
+    prove if @batch.offered.has(key) and @batch.window.includes(key) { @has_printed(key) }
+  }
 }
 
 // Returns none when the listing is done.
 fn Listing.next_window(self) -> Window? {
+  claim if result is some(window) {
+    @batch.window.until == window.from
+  } else {
+    @batch.window.ends_after(@survey.last_key)
+  }
+
   from = try @batch.window.until
 
   // All that lies beyond arrived since the first pass, and may keep coming faster than it's listed.
@@ -91,10 +158,21 @@ fn Listing.estimate_rest(edit self, from: [u8]) {
 }
 
 fn Listing.walk(edit self, purpose: Purpose) {
+  claim @batch.window.from == old @batch.window.from and @survey.last_key >= old @survey.last_key
+  claim if purpose == :survey and (old self).has_surveyed(old @batch.offered) {
+    @has_surveyed(@batch.offered)
+  }
+
   @progress.begin_pass()
   @folders_changed = 0
   @walker.start()
   while @walker.next() is some(step) {
+    invariant @batch.window.from == old @batch.window.from
+      and @survey.last_key >= old @survey.last_key
+    invariant if purpose == :survey and (old self).has_surveyed(old @batch.offered) {
+      @has_surveyed(@batch.offered)
+    }
+
     match step {
       :entry(rank) => @visit_entry(rank, purpose)
       :folder => @visit_folder(purpose)
@@ -112,6 +190,10 @@ fn Listing.walk(edit self, purpose: Purpose) {
 }
 
 fn Listing.visit_entry(edit self, rank: Rank, purpose: Purpose) {
+  claim @key == @format.order.key_of(rank, @walker.path)
+  claim purpose == :check or @batch.offered == old @batch.offered + [@key]
+  claim @key < @batch.window.from or @branches.has_noted(@key)
+
   @format.order.write_key(rank, @walker.path, edit @key)
   @progress.count_entry()
   hash = xxh.xxh64(@key, @seed)
@@ -140,8 +222,23 @@ fn Listing.leave_folder(edit self) {
 }
 
 fn Listing.print_batch(edit self) {
+  claim @batch.window == old @batch.window and @batch.offered == old @batch.offered
+
+  // It adds the keys that were offered and are in the window, and no others.
+  claim every key: [u8] {
+    if succeeds {
+      @has_printed(key)
+        == ((old self).has_printed(key)
+          or (@batch.offered.has(key) and @batch.window.includes(key)))
+    }
+  }
+
   @batch.sort()
   for index in 0..@batch.keys.count() {
+    invariant every held: [u8] {
+      @has_printed(held) == ((old self).has_printed(held) or @batch.keys.items()[..index].has(held))
+    }
+
     key = @batch.keys.key(index)
 
     // allow(slow-guard): comparing each key with the one before is the printer's job.

@@ -11,14 +11,27 @@ pub type Printer {
   pub readonly count: Int = 0,
   last_key: List<u8> = [],
   unwritten: List<u8> = [],
+  pub readonly printed: ProofOnly<List<List<u8>>> = proof_only([]),  // the key of each line so far
 }
+  // The listing never goes backward or repeats a line.
+  claim every later in 0..@printed.size, earlier in 0..later { @printed[earlier] < @printed[later] }
+  claim @count == @printed.size and @last_key == (@printed.last() else [])
 
-pub fn Printer.new(take format: Format) -> Printer { Printer { format } }
+pub fn Printer.new(take format: Format) -> Printer {
+  claim result.printed.size == 0
+
+  Printer { format }
+}
 
 // Returns false, and prints nothing, if the key is the same as the last. That happens when an entry
 // is removed and made again while its folder is being read.
 pub fn Printer.print(edit self, key: [u8]) -> Bool {
   require key >= @last_key[..]
+  claim if succeeds {
+    @printed == if result { old @printed + [key] } else { old @printed }
+  }
+
+  claim key.size == 0 or @printed.has(key)
 
   if key == @last_key[..] { return false }
   @add_line(key)
@@ -29,11 +42,14 @@ pub fn Printer.print(edit self, key: [u8]) -> Bool {
 fn Printer.add_line(edit self, key: [u8]) {
   proved require key > @last_key[..]
   claim @last_key[..] == key
+  claim @printed == old @printed + [key]
+  claim Format.add_line.calls.size == 1 and Format.add_line(_, key, _) called
 
   @format.add_line(key, edit @unwritten)
   @count += 1
   @last_key.clear()
   @last_key.extend(key)
+  @printed = proof_only(@printed + [key])
 }
 
 pub fn Printer.flush(edit self) {

@@ -20,6 +20,8 @@ const planned_fill = 15.0 / 16.0
 pub fn Survey.new(memory: key_list.Memory) -> Survey { Survey { sample: KeyList.new(memory) } }
 
 pub fn Survey.add(edit self, key: [u8], hasher: fn([u8]) -> u64) {
+  claim @last_key >= key and @last_key >= old @last_key
+
   @count += 1
   if key > @last_key[..] { @last_key = copy key }
 
@@ -41,6 +43,8 @@ pub fn Survey.finish(edit self) { @sample.sort() }
 
 // Returns the window that starts at `from` and should about fill `batch`.
 pub fn Survey.window_from(self, from: [u8], batch: KeyList) -> Window {
+  claim result.from == from
+
   start = @sample.count_through(from)
   var end = start, bytes = 0
   while end < @sample.count() and @batches_for(end - start, bytes, batch) < 1.0 {
