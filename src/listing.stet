@@ -6,7 +6,7 @@ import xxh
 import ./batch { Batch, Window }
 import ./branches { Branches }
 import ./budget { Budget }
-import ./ledger { Ledger }
+import ./ledger { Ledger, Shift }
 import ./lines { Format }
 import ./notes { Notes, ShiftedRange }
 import ./order { Rank }
@@ -65,8 +65,14 @@ spec fn Listing.has_surveyed(self, keys: [List<u8>]) -> Bool {
   every key in keys { key <= @survey.last_key }
 }
 
+spec fn has_met_problem() -> Bool { Walker.next returned some(:problem(_)) }
+
 // Fails only if the output is lost.
 pub fn print_tree(take top: io.Folder, format: Format, budget: Budget) -> Outcome {
+  // The exit code is never 0 if any walk left something out, or a shifted range was named.
+  claim if succeeds and result.exit_code == 0 { not has_met_problem() }
+  claim if succeeds and result.exit_code == 0 { Listing.tell_shift never called }
+
   var listing = Listing {
     format,
     walker: Walker.new(top, format.order.by, budget.walk),
@@ -97,12 +103,15 @@ fn Listing.print_in_passes(edit self) {
     every key in @owed { @has_printed(key) }
   }
 
+  claim if has_met_problem() { not @problems.is_empty() }
+
   @walk(:survey)
   @owed = proof_only(@batch.offered)
   @survey.finish()
   @end_pass()
   while @next_window() is some(window) {
     invariant @is_up_to_date() and @has_surveyed(@owed)
+    invariant if has_met_problem() { not @problems.is_empty() }
 
     @estimate_rest(window.from)
     @batch.start(window)
@@ -163,10 +172,13 @@ fn Listing.walk(edit self, purpose: Purpose) {
     @has_surveyed(@batch.offered)
   }
 
+  claim if has_met_problem() or not (old @problems).is_empty() { not @problems.is_empty() }
+
   @progress.begin_pass()
   @folders_changed = 0
   @walker.start()
   while @walker.next() is some(step) {
+    invariant if has_met_problem() or not (old @problems).is_empty() { not @problems.is_empty() }
     invariant @batch.window.from == old @batch.window.from
       and @survey.last_key >= old @survey.last_key
     invariant if purpose == :survey and (old self).has_surveyed(old @batch.offered) {
@@ -249,19 +261,26 @@ fn Listing.print_batch(edit self) {
 }
 
 fn Listing.check(edit self) -> Outcome {
+  claim if has_met_problem() or not (old @problems).is_empty() { result == :incomplete }
+  claim if result == :exact { Listing.tell_shift never called }
+
   shows_progress = @progress.pass > 1  // A small listing with nothing wrong is silent.
   if shows_progress { Notes.tell(:checking(@progress.pass, @printer.count)) }
   @walk(:check)
-  @ledger.each_shift(shift => Notes.tell(:shifted(ShiftedRange {
-    from: shift.from.map(key => @format.key_text(key)),
-    until: shift.until.map(key => @format.key_text(key)),
-    lines_before: shift.lines_before,
-    listed: shift.listed,
-    found: shift.found,
-  })))
+  @ledger.each_shift(shift => @tell_shift(shift))
 
   if not @problems.is_empty() { return :incomplete }
   if @ledger.has_shifts() { return :shifted }
   if shows_progress { Notes.tell(:nothing_shifted) }
   :exact
+}
+
+fn Listing.tell_shift(self, shift: Shift) {
+  Notes.tell(:shifted(ShiftedRange {
+    from: shift.from.map(key => @format.key_text(key)),
+    until: shift.until.map(key => @format.key_text(key)),
+    lines_before: shift.lines_before,
+    listed: shift.listed,
+    found: shift.found,
+  }))
 }

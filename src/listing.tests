@@ -331,6 +331,53 @@ test "only so many problems are named" {
   expect Notes.told.count(note => note is :more_left_out) == 1
 }
 
+// Makes one of the program's reads fail, as a damaged disk would.
+shared type Saboteur { reads_left: Int }
+
+fn Saboteur.strikes(edit self) -> Bool {
+  @reads_left -= 1
+  @reads_left == -1
+}
+
+Saboteur is FileInfo {
+  fn read_names(edit self, folder: system.OpenFile, start: Bool) -> FileInfo.read_names {
+    if @strikes() { :failed(:other) } else { FileInfo.read_names(folder, start) }
+  }
+
+  fn stat(edit self, at: system.At, follow: Bool) -> FileInfo.stat {
+    if @strikes() { :failed(:other) } else { FileInfo.stat(at, follow) }
+  }
+
+  forward stat_of, id_of, open_parent, read_folder, read_link_in, disk_space, get_attribute
+  forward read_attributes, check_access, has_writer_in, real_path_of, take_cause, forget_causes
+  forward are_new_files_private
+}
+
+type ReadCount = Int where 0 <= it <= 200
+
+test "a read that fails in any pass is named, and costs only what's at or below its path" (
+  order: Order,
+  seed: u32,
+  reads_first: ReadCount,
+) {
+  var rng = random.new(seed)
+  make_tree(edit rng, 30)
+  on_disk = in_order(order, rows_on_disk(order))
+  with FileInfo = Saboteur { reads_left: reads_first } {
+    outcome = list(order)
+    rows = printed_rows(order)
+    if FileInfo.reads_left >= 0 {
+      expect outcome == :exact and rows == on_disk
+      return
+    }
+
+    named = Notes.told.filter_map(note => if note is :left_out(path, _) { copy path } else { none })
+    expect outcome == :incomplete and named.size == 1
+    expect rows == on_disk.filter(row => rows.has(row))
+    expect on_disk.all(row => rows.has(row) or "{row.1}/".starts_with("{named[0]}/"))
+  }
+}
+
 // A folder that fills faster than it can be listed
 
 // Adds two batches of names at the end of the order whenever a pass begins.
