@@ -76,7 +76,6 @@ fn Batch.narrow(edit self) {
   var probes = List.filled_by(count, index => @keys.key(index * @keys.count() / count))
   probes.sort()
   cut = copy probes[count * 7 / 8]
-  prove @keys.items().has(cut)
   @keys.retain((_, key) => key < cut[..])
   @window.until = cut
 }

@@ -143,11 +143,7 @@ pub spec fn those_kept(keys: [[u8]], count: Int, keep: fn(Int, [u8]) -> Bool) ->
 pub fn KeyList.sort(edit self) {
   claim is_permutation(@items(), (old self).items())
 
-  spec before = @slots
   sorted.sort_unstable(edit @slots, (a, b) => is_before(@bytes, a, b))
-  proof permutation_all(@slots, before, slot => slot.at + slot.size <= @bytes.size)
-  proof stay_apart(@slots, before)
-  proof permutation_map(@slots, before, slot => bytes_of(@bytes, slot))
 }
 
 // KeyList's claim puts every slot in range, but the sort's own proof needs this never to panic.
@@ -162,11 +158,4 @@ fn is_before(bytes: [u8], a: Slot, b: Slot) -> Bool {
 // Returns how many keys of a sorted list are at or before `key`.
 pub fn KeyList.count_through(self, key: [u8]) -> Size {
   @slots.partition_point(slot => key_in(@bytes, slot) <= key)
-}
-
-proof fn stay_apart(slots: [Slot], before: [Slot]) {
-  require is_permutation(slots, before), are_all_apart(before)
-  claim are_all_apart(slots)
-
-  permutation_all_pairs(slots, before, (a, b) => are_apart(a, b))
 }

@@ -111,7 +111,6 @@ fn Listing.print_in_passes(edit self) {
   @end_pass()
   while @next_window() is some(window) {
     invariant @is_up_to_date() and @has_surveyed(@owed)
-    invariant if has_met_problem() { not @problems.is_empty() }
 
     @estimate_rest(window.from)
     @batch.start(window)
@@ -131,11 +130,6 @@ fn Listing.end_pass(edit self) {
   claim @owed == (old @owed).filter(key => not @batch.has_missed(key))
 
   @owed = proof_only(@owed.filter(key => not @batch.has_missed(key)))
-  prove every key in @owed {
-    if @batch.window.ends_after(key) {
-      @has_printed(key) or (@batch.offered.has(key) and @batch.window.includes(key))
-    }
-  }
 
   spec before = self
   @print_batch()
@@ -143,7 +137,6 @@ fn Listing.end_pass(edit self) {
     if @batch.window.ends_after(key) { @has_printed(key) }
   } by {
     prove if before.has_printed(key) { @has_printed(key) }
-    prove if @batch.offered.has(key) and @batch.window.includes(key) { @has_printed(key) }
   }
 }
 
@@ -178,12 +171,17 @@ fn Listing.walk(edit self, purpose: Purpose) {
   @folders_changed = 0
   @walker.start()
   while @walker.next() is some(step) {
-    invariant if has_met_problem() or not (old @problems).is_empty() { not @problems.is_empty() }
+    // No step moves the window's start, or takes back what the survey has seen.
     invariant @batch.window.from == old @batch.window.from
       and @survey.last_key >= old @survey.last_key
+
+    // The first pass surveys each key that it offers.
     invariant if purpose == :survey and (old self).has_surveyed(old @batch.offered) {
       @has_surveyed(@batch.offered)
     }
+
+    // A problem is never forgotten.
+    invariant if has_met_problem() or not (old @problems).is_empty() { not @problems.is_empty() }
 
     match step {
       :entry(rank) => @visit_entry(rank, purpose)

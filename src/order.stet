@@ -107,8 +107,6 @@ pub proof fn keys_compare_as_entries(
     == order.puts_before(rank, path, other_rank, other)
 
   plain_keys_compare(order.by, rank, path, other_rank, other)
-  plain_keys_compare(order.by, other_rank, other, rank, path)
-  ranks_compare(order.by, rank, other_rank)
   inverting_reverses(rank_bytes(rank) + path, rank_bytes(other_rank) + other, order.by.rank_size)
 }
 
@@ -154,8 +152,6 @@ pub fn Order.entry_of(self, key: [u8]) -> Entry {
     if @by.takes(rank) and key == @key_of(rank, path) {
       result.rank == rank and result.path == path
     }
-  } by {
-    if @by.takes(rank) { ranks_compare(@by, rank, result.rank) }
   }
 
   var bytes = copy key
@@ -179,11 +175,7 @@ fn Field.leading_rank(self, bytes: [u8]) -> Rank {
 
   match self {
     :name => :unranked
-    :age => {
-      proof loads_32(bytes, 8)
-      proof big_endian_order(bytes[8..12], big_endian_bytes(bytes.load_be32(8), 4))
-      :modified(FileTime.from_seconds(leading_number(bytes), bytes.load_be32(8)))
-    }
+    :age => :modified(FileTime.from_seconds(leading_number(bytes), bytes.load_be32(8)))
     :size => :size(leading_number(bytes))
   }
 }
@@ -192,7 +184,6 @@ fn leading_number(bytes: [u8]) -> Int {
   require bytes.size >= 8
   claim number_bytes(result) == bytes[..8]
 
-  proof loads_64(bytes, 0)
   proof big_endian_order(bytes[..8], big_endian_bytes(bytes.load_be64(0), 8))
   Int.wrap(bytes.load_be64(0) ^ sign_bit)
 }

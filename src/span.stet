@@ -21,10 +21,6 @@ pub spec fn Span.covers(self, order: Order, key: [u8]) -> Bool {
 pub proof fn every_rank_covers(order: Order, key: [u8]) {
   require key.size >= order.by.rank_size
   claim every_rank.covers(order, key)
-
-  size = order.by.rank_size
-  bytewise_order(every_rank.first[..size], key[..size])
-  bytewise_order(key[..size], every_rank.last[..size])
 }
 
 pub fn Span.of_key(order: Order, key: [u8]) -> Span {

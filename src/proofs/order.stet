@@ -9,19 +9,6 @@ proof fn numbers_compare(a: Int, b: Int) {
   big_endian_order(number_bytes(a), number_bytes(b))
 }
 
-// When two heads are the same size, the tails only break a tie.
-proof fn head_decides(head: [u8], tail: [u8], other_head: [u8], other_tail: [u8]) {
-  require head.size == other_head.size
-  claim (head + tail < other_head + other_tail)
-    == if head == other_head { tail < other_tail } else { head < other_head }
-
-  if head == other_head {
-    less_past(head + tail, other_head + other_tail, head.size)
-  } else {
-    less_before(head + tail, other_head + other_tail, head.size)
-  }
-}
-
 proof fn ranks_compare(by: Field, rank: Rank, other: Rank) {
   require by.takes(rank), by.takes(other)
   claim rank_bytes(rank).size == by.rank_size and rank_bytes(other).size == by.rank_size
@@ -34,8 +21,6 @@ proof fn ranks_compare(by: Field, rank: Rank, other: Rank) {
       (big_endian_bytes(a.subsecond_nanos, 4), big_endian_bytes(b.subsecond_nanos, 4))
     numbers_compare(a.seconds, b.seconds)
     big_endian_order(a_nanos, b_nanos)
-    head_decides(number_bytes(a.seconds), a_nanos, number_bytes(b.seconds), b_nanos)
-    head_decides(number_bytes(b.seconds), b_nanos, number_bytes(a.seconds), a_nanos)
   }
 }
 
@@ -45,7 +30,6 @@ proof fn plain_keys_compare(by: Field, rank: Rank, path: [u8], other_rank: Rank,
     == is_lower(rank, path, other_rank, other)
 
   ranks_compare(by, rank, other_rank)
-  head_decides(rank_bytes(rank), path, rank_bytes(other_rank), other)
 }
 
 // `fixed` is how many bytes both have, and these may be zeros.
@@ -56,14 +40,7 @@ proof fn inverting_reverses(a: [u8], b: [u8], fixed: Int) {
   claim (inverted(a) + [reversed_end] < inverted(b) + [reversed_end]) == (b < a)
   decreases a.size
 
-  (a_key, b_key) = (inverted(a) + [reversed_end], inverted(b) + [reversed_end])
-  less_past(a_key, b_key, 0)
-  less_past(b, a, 0)
   if a.size > 0 and b.size > 0 and a[0] == b[0] {
     inverting_reverses(a[1..], b[1..], max(fixed - 1, 0))
-    less_past(a_key, b_key, 1)
-    less_past(b, a, 1)
-    prove a_key[1..] == inverted(a[1..]) + [reversed_end]
-    prove b_key[1..] == inverted(b[1..]) + [reversed_end]
   }
 }
