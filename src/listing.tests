@@ -281,6 +281,29 @@ test "a new entry in a finished branch is reported, though no pass lists it" {
   expect Notes.told.any(note => note is :shifted(range) and range.found == range.listed + 1)
 }
 
+// Moves the listed folder aside once the first pass is over, and starts another.
+data Rotator {}
+
+Rotator is Notes {
+  fn tell(self, note: Note) {
+    Notes.tell(note)
+    if note is :pass_done(estimate) and estimate.pass == 1 {
+      here = io.Folder.open_to_edit(".") catch e { panic("the fake disk failed: {e}") }
+      _ = FileControl.rename_new_in(here.handle, "t", here.handle, "t.old")
+      Fs.write_file("t/new", "")
+    }
+  }
+}
+
+test "if the listed folder itself is replaced, every line is reported" {
+  for number in 0..30 { Fs.write_file("t/{number}", "") }
+  with Notes = Rotator {} { expect list(Order { by: :name }) == :shifted }
+
+  listed = printed_lines().size
+  range = ShiftedRange { from: none, until: none, lines_before: 0, listed, found: 1 }
+  expect Notes.told.filter(note => note is :shifted(_)) == [:shifted(range)]
+}
+
 test "a pass names only so many changed folders, and counts the rest" {
   // A batch holds 25 keys, so every folder still has something for the second pass.
   for number in 0..13 {

@@ -95,3 +95,18 @@ for by in ["name", "age", "size"]:
             code, listed, notes = list_with_change(by, reverse, lines_first, lambda: change_tree(before))
             assert code == 1, notes
             expect_ranges_cover(listed, full_sort(entries("shop"), by, reverse), notes)
+
+
+def point_link_elsewhere():
+    os.remove("shop")
+    os.symlink("second", "shop")
+
+
+# The listed folder is a link, as to a current release, and comes to stand for another tree.
+os.rename("shop", "first")
+os.symlink("first", "shop")
+os.mkdir("second")
+make_file("second/only")
+code, listed, notes = list_with_change("name", False, 1, point_link_elsewhere)
+assert code == 1, notes
+assert notes[-1].endswith(" listed, 1 there now): from the start up to the end"), notes
