@@ -130,12 +130,29 @@ fn change_at_random(edit rng: random.Rng) {
   }
 }
 
+// Moves the listed folder aside, to a name that's free.
+fn move_top_aside(name: Str) {
+  here = io.Folder.open_to_edit(".")
+  _ = FileControl.rename_new_in(here.handle, "t", here.handle, name)
+}
+
+// Makes "t" stand for another folder: a new one, or one that a link leads to.
+fn replace_top_at_random(edit rng: random.Rng, aside: Str) {
+  move_top_aside(aside)
+  for _ in 0..=rng.below(10) { write_random_file(edit rng) }
+  if rng.below(2) == 0 {
+    move_top_aside("{aside}-target")
+    _ = FileControl.any_link_in("{aside}-target", io.Folder.open_to_edit(".").handle, "t")
+  }
+}
+
 // Changes the tree just before some of the program's reads, and tracks which rows never changed.
 shared type Meddler {
   order: Order,
   rng: random.Rng,
   changes_left: Int,
   steady: List<Row>,
+  may_replace_top: Bool,
   has_changed_during_check: Bool = false,
 }
 
@@ -144,7 +161,13 @@ fn Meddler.meddle(edit self) {
   @changes_left -= 1
   if Notes.told.any(note => note is :checking(_, _)) { @has_changed_during_check = true }
   rows = {
-    change_at_random(edit @rng)
+    if @may_replace_top and @rng.below(3) == 0 {
+      replace_top_at_random(edit @rng, "old-{@changes_left}")
+      @steady.clear()
+    } else {
+      change_at_random(edit @rng)
+    }
+
     rows_on_disk(@order)
   } catch e {
     panic("the fake disk failed: {e}")
@@ -190,10 +213,22 @@ test "a changing tree never goes backward, loses no steady entry, and is reporte
   seed: u32,
   changes: ChangeCount,
 ) {
+  expect_rules_hold(order, seed, changes, may_replace_top: false)
+}
+
+test "the listing is checked against whatever its paths lead to by then" (
+  order: Order,
+  seed: u32,
+  changes: ChangeCount,
+) {
+  expect_rules_hold(order, seed, changes, may_replace_top: true)
+}
+
+fn expect_rules_hold(order: Order, seed: u32, changes: ChangeCount, may_replace_top: Bool) {
   var rng = random.new(seed)
   make_tree(edit rng, 30)
   steady = rows_on_disk(order)
-  with FileInfo = Meddler { order, rng, changes_left: changes, steady } {
+  with FileInfo = Meddler { order, rng, changes_left: changes, steady, may_replace_top } {
     outcome = list(order)
     expect outcome != :incomplete
 
@@ -288,8 +323,7 @@ Rotator is Notes {
   fn tell(self, note: Note) {
     Notes.tell(note)
     if note is :pass_done(estimate) and estimate.pass == 1 {
-      here = io.Folder.open_to_edit(".") catch e { panic("the fake disk failed: {e}") }
-      _ = FileControl.rename_new_in(here.handle, "t", here.handle, "t.old")
+      move_top_aside("t.old") catch e { panic("the fake disk failed: {e}") }
       Fs.write_file("t/new", "")
     }
   }
