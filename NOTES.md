@@ -18,6 +18,7 @@ SPEC.md is a short brief, so these were decided without the owner.
 
 ## Other rules
 - Folders, links and special files are entries too. The listed folder itself isn't. It may be a link, but no link below it is followed.
+- Each pass looks for the listed folder by the name that was given. If it's moved or replaced, or its link is pointed elsewhere, that's a change like any other: the listing goes on with what's there now, and the ranges that differ are reported.
 - Other disks that are mounted in the tree are entered. The runtime refuses /proc.
 - The last pass can't see a change that's made behind it, or one that was undone before it came.
 - A new entry may go unlisted if its place has been passed, if its branch is skipped, or if it sorts after all that the first pass found. Its range is then reported.

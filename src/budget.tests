@@ -1,6 +1,4 @@
-import io
 import sim
-import system { FakeDisk }
 import ./order { Order }
 import ./survey { Survey }
 
@@ -9,8 +7,7 @@ expect Budget.of(min_allowance).batch > min_allowance / 8
 expect Budget.of(Int.max_value()).total() == 1 << 32
 
 // The budget relies on constants for the sizes of records, which a new field would make too small.
-test "each part allocates no more than its share"
-    with Fs, Disk, FileInfo, FileControl = FakeDisk.new() {
+test "each part allocates no more than its share" {
   shares = Budget.of(each(min_allowance, default_allowance))
   levels = shares.walk.max_levels()
 
@@ -22,15 +19,14 @@ test "each part allocates no more than its share"
     () => _ = branches.Branches.new(Order { by: :age }, shares.summaries, levels)
   ) <= shares.summaries + branches.memory_for_levels(levels)
 
-  // Leave out what the fake disk allocates, by comparing with a walker that has no room.
+  // Leave out the top's path, by comparing with a walker that has no room.
   no_room = walker.Limits { longest_path: 0, waiting: 0, open_paths: 0 }
-  _ = walker_bytes(no_room)
   expect walker_bytes(shares.walk) - walker_bytes(no_room)
     <= walker.Limits { ..shares.walk, open_paths: 0 }.memory()
 }
 
 fn walker_bytes(limits: walker.Limits) -> Int {
-  sim.bytes_allocated(() => _ = walker.Walker.new(io.Folder.open_to_read("."), :name, limits))
+  sim.bytes_allocated(() => _ = walker.Walker.new(".", :name, limits))
 }
 
 test "a larger allowance never makes for a smaller batch" {

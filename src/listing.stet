@@ -68,7 +68,7 @@ spec fn Listing.has_surveyed(self, keys: [List<u8>]) -> Bool {
 spec fn has_met_problem() -> Bool { Walker.next returned some(:problem(_)) }
 
 // Fails only if the output is lost.
-pub fn print_tree(take top: io.Folder, format: Format, budget: Budget) -> Outcome {
+pub fn print_tree(take top: Path, format: Format, budget: Budget) -> Outcome {
   // The exit code is never 0 if any walk left something out, or a shifted range was named.
   claim if succeeds and result.exit_code == 0 { not has_met_problem() }
   claim if succeeds and result.exit_code == 0 { Listing.tell_shift never called }

@@ -31,7 +31,7 @@ const tiny = Budget {
 }
 
 fn list(order: Order, budget: Budget = tiny) -> Outcome {
-  print_tree(io.Folder.open_to_read("t"), Format.new(order, "t"), budget)
+  print_tree("t", Format.new(order, "t"), budget)
 }
 
 fn printed_lines() -> List<Text> { Stdout.out.utf8_lossy().lines().map(line => copy line) }
@@ -81,8 +81,14 @@ const file_names: List<Text> = ["a-", "a.", "a1", "c", "d"]
 
 fn pick(edit rng: random.Rng, names: [Text]) -> Text { names[rng.below(names.size)] }
 
+// `Fs.write_file` doesn't follow links, and "t" may be one.
+fn real_top() -> Text {
+  :ok(target) = FileInfo.read_link_in(io.Folder.open_to_read(".").handle, "t") else return "t"
+  target.utf8_lossy()
+}
+
 fn random_folder(edit rng: random.Rng) -> Text {
-  var path = "t"
+  var path = real_top()
   for _ in 0..rng.below(4) { path.add("/{pick(edit rng, folder_names)}") }
   path
 }
@@ -324,7 +330,7 @@ Rotator is Notes {
     Notes.tell(note)
     if note is :pass_done(estimate) and estimate.pass == 1 {
       move_top_aside("t.old") catch e { panic("the fake disk failed: {e}") }
-      Fs.write_file("t/new", "")
+      Fs.write_file("t/!", "")
     }
   }
 }

@@ -1,6 +1,6 @@
 // noroom [OPTIONS] [FOLDER]
 //
-// Reads the command line, opens the folder and turns the listing's outcome into an exit code.
+// Reads the command line, tries the folder and turns the listing's outcome into an exit code.
 import cli
 import io
 import settings
@@ -48,9 +48,8 @@ fn main() -> u8 {
   options = cli.read<Options>("noroom") catch e { return cli.report(e) }
   allowance = options.allowance()
     else return cli.report(cli.invalid("noroom", "--memory has to be a size of at least 2M"))
-  top = io.Folder.open_to_read(options.folder?.path() else ".") catch e {
-    return io.report(cannot_start, "noroom: {e}")
-  }
+  top: Path = options.folder?.path() else "."
+  _ = io.Folder.open_to_read(top) catch e { return io.report(cannot_start, "noroom: {e}") }
 
   format = Format.new(
     Order { by: options.by, is_reversed: options.is_reversed },

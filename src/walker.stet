@@ -35,8 +35,8 @@ data Level {
 }
 
 pub type Walker {
-  top: io.Folder,
-  top_size: Size,  // of its full path
+  top: Path,           // Each walk opens it again, since it may have been replaced.
+  top_size: Size = 0,  // of its full path
   by: Field,
   limits: Limits,
   pub readonly path: List<u8>,  // below the top, which is ""
@@ -63,18 +63,12 @@ const handle_bytes_per_path_byte = 4
 // The system takes just under 4,096 bytes.
 const longest_call_path = 4000
 
-pub fn Walker.new(take top: io.Folder, by: Field, limits: Limits) -> Walker {
+pub fn Walker.new(take top: Path, by: Field, limits: Limits) -> Walker {
   var path = List<u8>(), levels = List<Level>(), waiting = List<u8>()
   path.reserve_exact(limits.longest_path)
   levels.reserve_exact(limits.max_levels())
   waiting.reserve_exact(limits.waiting)
-  top_size = if FileInfo.real_path_of(top.handle) is :ok(full) {
-    full.size
-  } else {
-    longest_call_path
-  }
-
-  Walker { top, top_size, by, limits, path, levels, waiting }
+  Walker { top, by, limits, path, levels, waiting }
 }
 
 // Begins a walk, once the one before it has ended. Its first step is the `:folder` of the top.
@@ -117,6 +111,8 @@ pub fn Walker.enter(edit self) -> Bool {
     return false
   }
 
+  if @levels.is_empty() { @top_size = full_path_size(handle) }
+
   // No folder above this one costs more, so this bounds what they all cost.
   cost = (@levels.size + 1) * (@top_size + @path.size + handle_overhead)
   stays_open = @levels.is_empty() or cost <= @limits.open_paths
@@ -124,10 +120,19 @@ pub fn Walker.enter(edit self) -> Bool {
   true
 }
 
+fn full_path_size(folder: OpenFile) -> Size {
+  if FileInfo.real_path_of(folder) is :ok(full) { full.size } else { longest_call_path }
+}
+
 // Opens the folder at `path`, from the nearest one above it that's open.
 fn Walker.open_path(self) -> OpenFile {
-  above = @levels.last_where(level => level.stays_open) else return open_folder(@top.handle, [])
+  above = @levels.last_where(level => level.stays_open) else return open_top(@top)
   open_below(above.open_handle(), @path[above.path_size..].strip_prefix("/") else @path)
+}
+
+fn open_top(top: Path) -> OpenFile {
+  folder = io.Folder.open_to_read(top) catch e { fail e.reason }
+  folder.into_handle()
 }
 
 // A path that's too long for one call is taken in parts.
@@ -143,11 +148,7 @@ fn open_below(folder: OpenFile, path: [u8]) -> OpenFile {
 
 fn open_folder(above: OpenFile, path: [u8]) -> OpenFile {
   // The slash at the end refuses a file that has taken the folder's name.
-  match Disk.open(
-    above.below(concat([path, if path.is_empty() { "" } else { "/" }])),
-    :read,
-    :default,
-  ) {
+  match Disk.open(above.below(concat([path, "/"])), :read, :default) {
     :ok(handle) => handle
     :failed(reason) => {
       // A link in its place is `:denied`, just as a folder that we may not read is.

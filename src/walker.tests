@@ -16,7 +16,7 @@ const roomy = Limits { longest_path: 100, waiting: 100, open_paths: 1000 }
 // Walks "top", and returns its entries and problems in order of path. `enters` is asked about each
 // folder.
 fn walk<E>(by: Field, limits: Limits, enters: fn(Str) -> Bool fails E | io.Error) -> List<Text> {
-  var walker = Walker.new(io.Folder.open_to_read("top"), by, limits)
+  var walker = Walker.new("top", by, limits)
   var seen = List<Text>(), depth = 0
   walker.start()
   while walker.next() is some(step) {
