@@ -4,6 +4,7 @@ import file_details
 import file_trees
 import io
 import random
+import sim
 import system { FakeDisk, FakeStdout, FileTime }
 import time
 import unix
@@ -467,4 +468,27 @@ test "the listing ends, however fast new entries arrive" {
   io.make_folders("t")
   with FileInfo = Flood {} { _ = list(Order { by: :name }) }
   expect 20 <= printed_lines().size <= 30
+}
+
+// After each of the first hundred passes, a second goes by and more than a batch of files arrive.
+shared type Arrivals { count: Int = 0 }
+
+Arrivals is Notes {
+  fn tell(edit self, note: Note) {
+    Notes.tell(note)
+    if note is :pass_done(estimate) and estimate.pass <= 100 {
+      sim.block_core(1s)
+      for _ in 0..12 {
+        Fs.write_file("t/orders/{@count.zero_pad(6)}", "")
+        @count += 1
+      }
+    }
+  }
+}
+
+test "a folder that fills faster than it's listed doesn't hold up what comes after it" {
+  for number in 0..20 { Fs.write_file("t/orders/-{number}", "") }
+  Fs.write_file("t/users/ann", "")
+  with Notes = Arrivals {} { expect list(Order { by: :name }) == :shifted }
+  expect printed_lines().size < 100 and printed_lines().last() == "t/users/ann"
 }
