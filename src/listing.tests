@@ -470,18 +470,49 @@ test "the listing ends, however fast new entries arrive" {
   expect 20 <= printed_lines().size <= 30
 }
 
+type Naming = rising | falling | scattered
+
 // After each of the first hundred passes, a second goes by and more than a batch of files arrive.
-shared type Arrivals { count: Int = 0 }
+// In a queue, they take the place of the ones before.
+shared type Arrivals {
+  folder: Text,
+  naming: Naming = :rising,
+  is_queue: Bool = false,
+  count: Int = 0,
+}
+
+const arrivals_per_pass = 12
+
+fn Arrivals.name_of(self, number: Int) -> Text {
+  match @naming {
+    :rising => number.zero_pad(4)
+    :falling => (9999 - number).zero_pad(4)
+    :scattered => (number * 3571 % 10_000).zero_pad(4)
+  }
+}
+
+// Their sizes and times are among those of the random trees.
+fn Arrivals.add_batch(edit self) fails io.Error {
+  for _ in 0..arrivals_per_pass {
+    path = "{@folder}/{@name_of(@count)}"
+    Fs.write_file(path, "x")
+    modified = FileTime.from_seconds(1)
+    file_details.set_times(system.any_path(path), modified, modified)
+    if @is_queue and @count >= arrivals_per_pass {
+      folder = io.Folder.open_to_edit(system.any_path(@folder))
+      _ = FileControl.remove_in(folder.handle, @name_of(@count - arrivals_per_pass))
+    }
+
+    @count += 1
+  }
+}
 
 Arrivals is Notes {
   fn tell(edit self, note: Note) {
     Notes.tell(note)
     if note is :pass_done(estimate) and estimate.pass <= 100 {
       sim.block_core(1s)
-      for _ in 0..12 {
-        Fs.write_file("t/orders/{@count.zero_pad(6)}", "")
-        @count += 1
-      }
+      @add_batch() catch e { panic("the fake disk failed: {e}") }
     }
   }
 }
@@ -489,6 +520,26 @@ Arrivals is Notes {
 test "a folder that fills faster than it's listed doesn't hold up what comes after it" {
   for number in 0..20 { Fs.write_file("t/orders/-{number}", "") }
   Fs.write_file("t/users/ann", "")
-  with Notes = Arrivals {} { expect list(Order { by: :name }) == :shifted }
+  with Notes = Arrivals { folder: "t/orders" } { expect list(Order { by: :name }) == :shifted }
   expect printed_lines().size < 100 and printed_lines().last() == "t/users/ann"
+}
+
+test "wherever entries arrive, the listing's length is bounded by the tree that it began with" (
+  order: Order,
+  seed: u32,
+  naming: Naming,
+  is_queue: Bool,
+) {
+  var rng = random.new(seed)
+  make_tree(edit rng, 10)
+  folder = random_folder(edit rng)
+  io.make_folders(system.any_path(folder))
+  before = rows_on_disk(order)
+  outcome = with Notes = Arrivals { folder, naming, is_queue } { list(order) }
+
+  rows = printed_rows(order)
+  expect rows.size <= 3 * before.size + arrivals_per_pass
+  expect rows == in_order(order, rows)
+  expect before.all(row => rows.has(row) or row.1 == folder)
+  expect_shifts_cover(rows, in_order(order, rows_on_disk(order)), outcome)
 }
