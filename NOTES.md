@@ -7,6 +7,7 @@ SPEC.md is a short brief, so these were decided without the owner.
 - **What counts against the allowance?** The process's peak resident memory, with its code and stack. The kernel's caches of folders and inodes don't, since it takes them back by itself.
 - **Is a folder's access time a change?** No. The kernel may update it when the folder is read, as it does for `ls`.
 - **May an entry that changes be listed twice?** Yes. A file that grows after it was listed can come up again at its new size, since fixed memory can't remember every name. The range that holds its old line is then reported as shifted.
+- **What if entries arrive faster than they can be listed?** The listing ends, and leaves out the latecomers (see below). It could instead follow them for as long as they keep coming, but then it wouldn't reach what sorts after them.
 
 ## Rules that must always hold
 1. It never uses more memory than I allowed, however large the tree is.
@@ -15,6 +16,7 @@ SPEC.md is a short brief, so these were decided without the owner.
 4. However the tree changes, the listing never goes backward or repeats a line.
 5. An entry that stays as it is for the whole run is listed exactly once, whatever happens around it.
 6. If part of the listing no longer matches the tree, or something couldn't be read, I'm told, and the exit code isn't 0.
+7. The listing ends, even if entries keep arriving faster than it's read.
 
 ## Other rules
 - Folders, links and special files are entries too. The listed folder itself isn't. It may be a link, but no link below it is followed.
@@ -22,6 +24,7 @@ SPEC.md is a short brief, so these were decided without the owner.
 - Other disks that are mounted in the tree are entered. The runtime refuses /proc.
 - The last pass can't see a change that's made behind it, or one that was undone before it came.
 - A new entry may go unlisted if its place has been passed, if its branch is skipped, or if it sorts after all that the first pass found. Its range is then reported.
+- Once twice as many lines are printed as the first pass found entries, the listing says that entries arrive too fast, and catches up: it leaves out what was made or changed since the first pass, and reports those ranges. It goes by each entry's time of last change (ctime), so a write, a chmod or a new name inside a folder counts. A time that's still in the future doesn't, so a flood on a disk whose clock runs ahead can still keep the listing going.
 - A folder's change is reported when it's next read, if it has a summary. Each pass names ten folders and counts the rest. A listing by name notices only names, and one by age or size notices that too.
 - The listing is checked in at most 256 ranges, and neighbors that have shifted are reported as one.
 - A folder that can't be read is listed, but what's in it isn't. One that can be read but not searched gives its entries to a listing by name, and none to one by age or size. The listed folder itself has to allow both, or the exit code is 2.

@@ -2,6 +2,7 @@
 // order, and the next window begins where that one ended. One more pass then checks what
 // was printed against the tree.
 import io
+import system { FileTime }
 import xxh
 import ./batch { Batch, Window }
 import ./branches { Branches }
@@ -25,10 +26,12 @@ pub table Outcome | exit_code: u8 {
 // In each pass. A busy tree would otherwise bury the other notes.
 const max_folders_named = 10
 
-// What a pass is for. The first one lists a batch as it surveys.
+// What a pass is for. The first one lists a batch as it surveys. One that catches up lists a batch
+// too, but leaves out what has been made or changed since the survey.
 table Purpose | may_skip: Bool {
   survey      | false
   list        | true
+  catch_up    | true
   check       | false
 }
 
@@ -46,7 +49,10 @@ type Listing {
   folders_changed: Int = 0,  // in this pass
   key: List<u8> = [],        // the current entry's
 
-  // The keys that the first pass found, less any that weren't found again by the pass for their
+  // When the first pass ended.
+  surveyed_at: FileTime = FileTime.from_seconds(0),
+
+  // The keys that the first pass found, less any that weren't offered again by the pass for their
   // window. On a still tree, that's all of them.
   owed: ProofOnly<List<List<u8>>> = proof_only([]),
 }
@@ -108,13 +114,21 @@ fn Listing.print_in_passes(edit self) {
   @walk(:survey)
   @owed = proof_only(@batch.offered)
   @survey.finish()
+  @surveyed_at = FileTime.of(Clock.now())
   @end_pass()
+
+  var purpose = Purpose.list
   while @next_window() is some(window) {
     invariant @is_up_to_date() and @has_surveyed(@owed)
 
     @estimate_rest(window.from)
+    if purpose == :list and @is_outrun() {
+      Notes.tell(:catching_up(@progress.pass))
+      purpose = :catch_up
+    }
+
     @batch.start(window)
-    @walk(:list)
+    @walk(purpose)
     @end_pass()
   }
 }
@@ -126,7 +140,7 @@ fn Listing.end_pass(edit self) {
 
   claim if succeeds { @is_up_to_date() }
 
-  // A key only stops being owed if the pass for its window didn't find it.
+  // A key only stops being owed if the pass for its window didn't offer it.
   claim @owed == (old @owed).filter(key => not @batch.has_missed(key))
 
   @owed = proof_only(@owed.filter(key => not @batch.has_missed(key)))
@@ -154,6 +168,10 @@ fn Listing.next_window(self) -> Window? {
   if from > @survey.last_key { return none }
   @survey.window_from(from, @batch.keys)
 }
+
+// Whether most of what's been listed came after the survey. At that rate the passes might never
+// end.
+fn Listing.is_outrun(self) -> Bool { @printer.count > 2 * @survey.count }
 
 fn Listing.estimate_rest(edit self, from: [u8]) {
   @progress.end_pass(@printer.count, @survey.count, @survey.passes_from(from, @batch.keys))
@@ -201,7 +219,9 @@ fn Listing.walk(edit self, purpose: Purpose) {
 
 fn Listing.visit_entry(edit self, rank: Rank, purpose: Purpose) {
   claim @key == @format.order.key_of(rank, @walker.path)
-  claim purpose == :check or @batch.offered == old @batch.offered + [@key]
+  claim @batch.offered == old @batch.offered + [@key]
+    or purpose == :check
+    or (purpose == :catch_up and Listing.is_latecomer returned true)
   claim @key < @batch.window.from or @branches.has_noted(@key)
 
   @format.order.write_key(rank, @walker.path, edit @key)
@@ -214,8 +234,15 @@ fn Listing.visit_entry(edit self, rank: Rank, purpose: Purpose) {
       @batch.offer(@key)
     }
     :list => @batch.offer(@key)
+    :catch_up => if not (@batch.window.has(@key) and @is_latecomer()) { @batch.offer(@key) }
     :check => @ledger.add_found(@key, hash)
   }
+}
+
+// Whether the current entry is known to have been made or changed since the survey. A time in the
+// future only shows that a clock is wrong.
+fn Listing.is_latecomer(self) -> Bool {
+  @walker.changed_at() is some(time) and @surveyed_at < time <= FileTime.of(Clock.now())
 }
 
 fn Listing.visit_folder(edit self, purpose: Purpose) {

@@ -1,5 +1,6 @@
 // These tests list random trees with a tiny budget, so that it takes many passes, and compare the
 // output with a plain sort of what the library's own walk finds.
+import clock
 import file_details
 import file_trees
 import io
@@ -522,6 +523,18 @@ test "a folder that fills faster than it's listed doesn't hold up what comes aft
   Fs.write_file("t/users/ann", "")
   with Notes = Arrivals { folder: "t/orders" } { expect list(Order { by: :name }) == :shifted }
   expect printed_lines().size < 100 and printed_lines().last() == "t/users/ann"
+  expect Notes.told.count(note => note is :catching_up(_)) == 1
+}
+
+test "a file that was stamped by a fast clock isn't taken for a new one" {
+  for number in 0..20 { Fs.write_file("t/orders/-{number}", "") }
+  Fs.write_file("t/users/ann", "")
+  with Clock = clock.FakeClock { ms: Clock.now().ms() - 3_600_000 } {
+    with Notes = Arrivals { folder: "t/orders" } { _ = list(Order { by: :name }) }
+  }
+
+  expect Notes.told.any(note => note is :catching_up(_))
+  expect printed_lines().last() == "t/users/ann"
 }
 
 test "wherever entries arrive, the listing's length is bounded by the tree that it began with" (

@@ -6,6 +6,7 @@ import ./walker { Problem }
 pub type Note =
   | reading(pass: Int, entries: Int)
   | pass_done(Estimate)
+  | catching_up(pass: Int)
   | checking(pass: Int, listed: Int)
   | nothing_shifted
   | shifted(ShiftedRange)
@@ -44,6 +45,8 @@ fn wording(note: Note) -> Text {
   match note {
     :reading(pass, entries) => "pass {pass}: {entries.with_commas()} entries read so far"
     :pass_done(estimate) => estimate.wording()
+    :catching_up(pass) =>
+      "pass {pass}: entries arrive too fast, so those made or changed since pass 1 are now left out"
     :checking(pass, listed) => "pass {pass}: listed all {listed.with_commas()}, and now checking"
     :nothing_shifted => "the listing still matches the tree"
     :shifted(range) => range.wording()

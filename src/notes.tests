@@ -33,6 +33,8 @@ test "the other notes say what happened, and where" {
   expect wording(:folder_changed(3, "t/a", change))
     == "pass 3: t/a has changed since pass 2 (had 1 entry, now 1,000)"
   expect wording(:more_folders_changed(3, 7)) == "pass 3: 7 more changed too"
+  expect wording(:catching_up(9))
+    == "pass 9: entries arrive too fast, so those made or changed since pass 1 are now left out"
   expect wording(:reading(1, 5120)) == "pass 1: 5,120 entries read so far"
   expect wording(:left_out("t/a", :too_deep))
     == "can't list t/a: it's nested too deeply for this --memory"

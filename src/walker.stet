@@ -4,7 +4,7 @@
 // room for. This one takes them as the kernel hands them over, a few kilobytes at a time. It works
 // from open folders, so it follows no link and isn't bound by the system's longest path.
 import io
-import system { FsError, OpenFile }
+import system { FileTime, FsError, OpenFile }
 import unix
 import ./order { Field, Rank }
 
@@ -103,6 +103,13 @@ pub fn Walker.next(edit self) -> Step? {
   none
 }
 
+// When the entry of the latest step was made or last changed. Unlike its age, this can't be set.
+pub fn Walker.changed_at(self) -> FileTime? {
+  (_, last) = @path.cut_last('/')
+  :ok(metadata) = @stat(last else @path) else return none
+  metadata.changed
+}
+
 // Goes into the folder of the latest step. If it returns true, a `:left` will follow for it.
 pub fn Walker.enter(edit self) -> Bool {
   handle = @open_path() catch reason {
@@ -190,7 +197,7 @@ fn Walker.examine(edit self, entry: unix.Entry) -> Step? {
 
   // A listing by name needs no call for each entry, unless the disk doesn't report kinds.
   if @by != :name or kind == :unknown {
-    match FileInfo.stat(@levels[@levels.size - 1].open_handle().entry(entry.name), false) {
+    match @stat(entry.name) {
       :ok(metadata) => {
         kind = metadata.kind
         rank = rank_of(metadata, @by)
@@ -208,6 +215,11 @@ fn Walker.examine(edit self, entry: unix.Entry) -> Step? {
   }
 
   :entry(rank)
+}
+
+// Of an entry in the folder that's being read.
+fn Walker.stat(self, name: [u8]) -> FileInfo.stat {
+  FileInfo.stat(@levels[@levels.size - 1].open_handle().entry(name), false)
 }
 
 fn Walker.take_waiting_folder(edit self) -> Step? {
