@@ -116,3 +116,12 @@ test "a folder that's replaced just before it's entered is only a change" {
     true
   }) == ["a", "b"]
 }
+
+test "a crowded folder is listed whole, even a long way down" {
+  bottom = "top{"/down".repeat(30)}"
+  for number in 0..3000 { Fs.folders["{bottom}/order-{number.zero_pad(4)}"] = true }
+
+  seen = walk(:name, Limits { longest_path: 200, waiting: 20_000, open_paths: 1000 }, _ => true)
+  expect seen.count(line => line.has(':')) == 0
+  expect seen.size == 5 + 30 + 3000
+}

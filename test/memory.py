@@ -35,6 +35,11 @@ try:
             os.mkdir(str(number).ljust(250, "x"), dir_fd=handle)
         handle = descend(handle, "next")
 
+    # More subfolders than can wait at once, a long way down.
+    bottom = make_chain("all/crowded", "node_modules", 30)
+    for number in range(10_000):
+        os.mkdir(f"order-{number:08}", dir_fd=bottom)
+
     expect_full_sort("all", 4)
 
     # The top's own full path is long, though it's named briefly.
