@@ -2,6 +2,7 @@ import file_details
 import io
 import system { FakeDisk }
 import unix
+import ./budget
 
 fn sample_disk() -> FakeDisk {
   var disk = FakeDisk.new()
@@ -124,4 +125,29 @@ test "a crowded folder is listed whole, even a long way down" {
   seen = walk(:name, Limits { longest_path: 200, waiting: 20_000, open_paths: 1000 }, _ => true)
   expect seen.count(line => line.has(':')) == 0
   expect seen.size == 5 + 30 + 3000
+}
+
+type Depth = Int where 0 <= it <= 60
+type NameSize = Int where 1 <= it <= 60
+
+test "the least allowance finds everything, however crowded some folders are and wherever they lie" (
+  name_size: NameSize,
+  crowded: [Depth; 2],
+) {
+  limits = budget.Budget.of(budget.min_allowance).walk
+  subfolders = limits.waiting / 200 + 1  // More than can wait at once.
+  var path = "top", made = 0
+  for depth in 0..=60 {
+    path.add("/{"x".repeat(name_size)}")
+    Fs.folders[path] = true
+    made += 1
+    if crowded.has(depth) {
+      for number in 0..subfolders { Fs.folders["{path}/{number.zero_pad(200)}"] = true }
+      made += subfolders
+    }
+  }
+
+  seen = walk(:name, limits, folder => not folder.contains("/0"))
+  expect seen.count(line => line.has(':')) == 0
+  expect Set.of(seen).size == seen.size == 5 + made
 }
