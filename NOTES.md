@@ -29,7 +29,7 @@ SPEC.md is a short brief, so these were decided without the owner.
 - The listing is checked in at most 256 ranges, and neighbors that have shifted are reported as one.
 - A folder that can't be read is listed, but what's in it isn't. One that can be read but not searched gives its entries to a listing by name, and none to one by age or size. The listed folder itself has to allow both, or the exit code is 2.
 - Each path that's left out is named once, up to 100 of them. Exit code 3 takes precedence over 1.
-- Fixed memory has to bound the way down a tree. A path below the folder can have 3 KiB plus 1/2048 of the allowance, which is never under 4,096 bytes. The names of subfolders that wait their turn can take 64 KiB plus 1/64 of it. That's a few kilobytes for each level, but all of a folder's once it's dozens of levels down, or a few levels if paths run to thousands of bytes. What doesn't fit is left out as "nested too deeply", and a larger `--memory` lists it.
+- Fixed memory has to bound the way down a tree. A path below the folder can have 3 KiB plus 1/2048 of the allowance, which is never under 4,096 bytes. The names of subfolders that wait their turn can take 64 KiB plus 1/64 of it. That's at most 9 KiB for each level, as long as the crowded folders on the way down (those with over 1 KiB of subfolders' names) can stay open. They and the listed folder have 16 KiB for their full paths, at 128 bytes extra each, and beyond that all of a folder's subfolders have to wait. What doesn't fit is left out as "nested too deeply", and a larger `--memory` lists it.
 - Sizes such as `16M` are powers of 1,024. No more than 4 GiB is used, whatever is allowed. The allowance is reserved as address space at the start, so one that the machine can't give ends the program with 102.
 - A time outside the years 0 to 9999 is shown as `@SECONDS+0.NANOSECONDS` since 1970.
 - A listing that takes one pass and under five seconds prints no progress. The estimate of passes to go includes the last pass.

@@ -23,9 +23,9 @@ FakeNotes is Notes {
 with Fs, Disk, FileInfo, FileControl = FakeDisk.new()
 with Stdout = FakeStdout.new(), Notes = FakeNotes {}
 
-// A batch holds ten keys, about a dozen folders are summarized, and two levels stay open.
+// A batch holds ten keys, about a dozen folders are summarized, and two levels can stay open.
 const tiny = Budget {
-  walk: walker.Limits { longest_path: 100, waiting: 1000, open_paths: 300 },
+  walk: walker.Limits { longest_path: 100, waiting: 1000, open_paths: 300, crowded: 3 },
   summaries: 1000,
   sample: 400,
   range_starts: 400,

@@ -17,15 +17,20 @@ pub type Step =
 
 pub type Problem = unreadable(FsError) | too_deep
 
+type CrowdedSize = Int where it >= 1
+
 pub data Limits {
   longest_path: Size,
   waiting: Size,     // room for the names of subfolders that have been read but not yet visited
   open_paths: Size,  // room for the paths of open folders, which the runtime keeps
+
+  // A folder is crowded once the names of its waiting subfolders take this much.
+  crowded: CrowdedSize = 1024,
 }
 
-// A folder on the way down from the top. Usually it stays open while its subfolders are walked, so
-// that only one read's worth of them has to wait. Open folders take memory and descriptors, though,
-// so a very deep one is read to its end and closed first.
+// A folder on the way down from the top. Open folders take memory and descriptors, so most are read
+// to their end and closed before their subfolders are walked. The top stays open meanwhile, and so
+// does a folder that turns out to be crowded, so that only one read's worth of them has to wait.
 data Level {
   handle: OpenFile?,  // none once it's been read to its end
   stays_open: Bool,
@@ -89,7 +94,7 @@ pub fn Walker.next(edit self) -> Step? {
     step = if @names.pop() is some(entry) {
       @examine(entry)
     } else if level.handle is not none and not (has_waiting and level.stays_open) {
-      @read_more()
+      if @should_stay_open(level) { @keep_open() } else { @read_more() }
     } else if has_waiting {
       @take_waiting_folder()
     } else {
@@ -118,12 +123,15 @@ pub fn Walker.enter(edit self) -> Bool {
     return false
   }
 
-  if @levels.is_empty() { @top_size = full_path_size(handle) }
+  is_top = @levels.is_empty()
+  if is_top { @top_size = full_path_size(handle) }
+  @levels.push(Level {
+    handle,
+    stays_open: is_top,
+    path_size: @path.size,
+    waiting_start: @waiting.size,
+  })
 
-  // No folder above this one costs more, so this bounds what they all cost.
-  cost = (@levels.size + 1) * (@top_size + @path.size + handle_overhead)
-  stays_open = @levels.is_empty() or cost <= @limits.open_paths
-  @levels.push(Level { handle, stays_open, path_size: @path.size, waiting_start: @waiting.size })
   true
 }
 
@@ -157,16 +165,37 @@ fn open_folder(above: OpenFile, path: [u8]) -> OpenFile {
   // The slash at the end refuses a file that has taken the folder's name.
   match Disk.open(above.below(concat([path, "/"])), :read, :default) {
     :ok(handle) => handle
-    :failed(reason) => {
-      // A link in its place is `:denied`, just as a folder that we may not read is.
-      is_replaced = FileInfo.stat(above.below(path), false) is :ok(found) and found.kind != :folder
-      fail if is_replaced { FsError.not_folder } else { reason }
-    }
+    // A link on the way is `:denied`, just as a folder that we may not read is.
+    :failed(reason) => fail if is_replaced(above, path) { FsError.not_folder } else { reason }
+  }
+}
+
+// Whether the last name that can be reached on the way to `path` is something other than a folder.
+fn is_replaced(above: OpenFile, path: [u8]) -> Bool {
+  var way = path
+  loop {
+    if FileInfo.stat(above.below(way), false) is :ok(found) { return found.kind != :folder }
+    slash = way.find_last('/') else return false
+    way = way[..slash]
   }
 }
 
 fn Level.open_handle(self) -> read OpenFile {
   @handle else panic("a folder is only closed once nothing more needs it")
+}
+
+// Whether the deepest folder is crowded, and fits beside those that already stay open.
+fn Walker.should_stay_open(self, deepest: Level) -> Bool {
+  if @waiting.size - deepest.waiting_start < @limits.crowded { return false }
+  others = @levels.sum(level => if level.stays_open { @open_cost(level) } else { 0 })
+  others + @open_cost(deepest) <= @limits.open_paths
+}
+
+fn Walker.open_cost(self, level: Level) -> Int { @top_size + level.path_size + handle_overhead }
+
+fn Walker.keep_open(edit self) -> Step? {
+  @levels[@levels.size - 1].stays_open = true
+  none
 }
 
 fn Walker.read_more(edit self) -> Step? {

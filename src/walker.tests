@@ -12,7 +12,7 @@ fn sample_disk() -> FakeDisk {
 
 with Fs, Disk, FileInfo, FileControl = sample_disk()
 
-const roomy = Limits { longest_path: 100, waiting: 100, open_paths: 1000 }
+const roomy = Limits { longest_path: 100, waiting: 100, open_paths: 1000, crowded: 1 }
 
 // Walks "top", and returns its entries and problems in order of path. `enters` is asked about each
 // folder.
@@ -91,7 +91,8 @@ test "a deep tree is walked with few folders open" {
   }
 
   var most_open = 0
-  seen = walk(:name, Limits { longest_path: 10_000, waiting: 1000, open_paths: 1000 }, _ => {
+  limits = Limits { ..roomy, longest_path: 10_000, waiting: 1000, crowded: each(1, 1024) }
+  seen = walk(:name, limits, _ => {
     most_open = max(most_open, Disk.open_count())
     true
   })
@@ -102,20 +103,29 @@ test "a deep tree is walked with few folders open" {
 
 type Replacement = nothing | file | link
 
+fn replace_folder(path: Path, replacement: Replacement) {
+  io.remove_tree(path)
+  match replacement {
+    :nothing => {}
+    :file => io.save(path, "")
+    :link => file_details.make_symlink("../elsewhere", path)
+  }
+}
+
 test "a folder that's replaced just before it's entered is only a change" {
   replacement = each(Replacement.all)
   expect walk(:name, roomy, path => {
-    if path == "b" {
-      io.remove_tree("top/b")
-      match replacement {
-        :nothing => {}
-        :file => io.save("top/b", "")
-        :link => file_details.make_symlink("../elsewhere", "top/b")
-      }
-    }
-
+    if path == "b" { replace_folder("top/b", replacement) }
     true
   }) == ["a", "b"]
+}
+
+test "so is one that's replaced after it's closed, while its subfolders wait" {
+  replacement = each(Replacement.all)
+  expect walk(:name, Limits { ..roomy, crowded: 1024 }, path => {
+    if path == "b/d" { replace_folder("top/b", replacement) }
+    true
+  }) == ["a", "b", "b/c", "b/d"]
 }
 
 test "a crowded folder is listed whole, even a long way down" {

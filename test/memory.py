@@ -40,6 +40,13 @@ try:
     for number in range(10_000):
         os.mkdir(f"order-{number:08}", dir_fd=bottom)
 
+    # As many crowded folders as can stay open, one inside another.
+    handle = make_chain("all/open", "n", 0)
+    for _ in range(70):
+        for number in range(5):
+            os.mkdir(str(number).ljust(205, "x"), dir_fd=handle)
+        handle = descend(handle, "n")
+
     expect_full_sort("all", 4)
 
     # The top's own full path is long, though it's named briefly.
