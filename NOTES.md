@@ -4,7 +4,7 @@
 SPEC.md is a short brief, so these were decided without the owner.
 - **What is a name?** It's the whole path, compared byte by byte, as `find | LC_ALL=C sort` does. The locale is ignored. Ties in age or size are broken by that path.
 - **Which way do age and size run?** Oldest first and smallest first, and `--reverse` turns the whole order around, ties included. Age is the time of last modification, and size is the length in bytes, not the blocks on disk.
-- **What counts against the allowance?** The process's peak resident memory, with its code and stack. The kernel's caches of folders and inodes don't, since it takes them back by itself.
+- **What counts against the allowance?** The process's peak resident memory, with its code and stack. The stack holds the environment, and at 2M there's only room for a few hundred kilobytes of that. The kernel's caches of folders and inodes don't, since it takes them back by itself.
 - **Is a folder's access time a change?** No. The kernel may update it when the folder is read, as it does for `ls`.
 - **May an entry that changes be listed twice?** Yes. A file that grows after it was listed can come up again at its new size, since fixed memory can't remember every name. The range that holds its old line is then reported as shifted.
 - **What if entries arrive faster than they can be listed?** The listing ends, and leaves out the latecomers (see below). It could instead follow them for as long as they keep coming, but then it wouldn't reach what sorts after them.

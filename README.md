@@ -31,6 +31,8 @@ Progress and changes go to standard error:
 3. The largest branches get a summary of the ages or sizes that they have left to list. Later passes skip a branch that's finished or not yet due, and report a folder that has changed (src/branches.stet).
 4. A last pass compares the tree with fingerprints of what was printed, range by range (src/ledger.stet).
 
+If entries arrive so fast that they double the listing, it says so, and from then on leaves out what's new or changed since the first pass. The last pass names those ranges.
+
 Less memory means more passes. These times are for two million files, with the kernel's caches warm:
 
 | Tree | Order | Allowance | Passes | Time |
@@ -49,10 +51,10 @@ The compiler checks that the program only reads files, and runs no other program
 **Proved:**
 - The keys that stand for entries compare just as the entries do, in all six orders, and each gives its entry back (src/order.stet). That takes for granted that a path has no zero byte, and that its age or size suits the order.
 - However often a batch narrows, it holds every key that it was offered and that's in its window, and no other. Sorting it loses and alters none (src/batch.stet, src/key_list.stet).
-- Each window begins where the last one ended. If the listing finishes, every key that the first pass found has gone to the printer, unless the pass for its window didn't find it again. A pass prints only keys that it found (src/listing.stet).
+- Each window begins where the last one ended. If the listing finishes, every key that the first pass found has gone to the printer, unless the pass for its window didn't find it again, or left it out as new or changed. A pass prints only keys that it found (src/listing.stet).
 - A branch is skipped only if no entry that its summary covers is in the window. Each step that makes a summary keeps covering the entries that are still to come: noting one, skipping a subfolder, and leaving a folder (src/span.stet, src/branches.stet).
 
-**Only tested:** that the walk finds every entry with its right age or size, and takes those steps in the right order; that a batch's sort puts it in order; that the passes come to an end; and how a key is turned into a line and written. Whole listings are compared with a plain sort, on random trees with a tiny batch and on real ones of up to two million files (slow/millions.sh). Tests also show that an entry that doesn't change is listed once while others change around it.
+**Only tested:** that the walk finds every entry with its right age or size, and takes those steps in the right order; that a batch's sort puts it in order; that the passes come to an end, however fast entries arrive; that only new or changed entries are left out to that end; and how a key is turned into a line and written. Whole listings are compared with a plain sort, on random trees with a tiny batch and on real ones of up to two million files (slow/millions.sh). Tests also show that an entry that doesn't change is listed once while others change around it.
 
 ### It never goes backward or repeats a line
 This is **checked on every line as it runs.** It's proved that, given that check, the printed keys only rise. The program would stop before it printed one out of order.
@@ -60,14 +62,14 @@ This is **checked on every line as it runs.** It's proved that, given that check
 ### It says when the listing can't be trusted
 **Proved:** the listing's exit code isn't 0 if any pass met a problem, or if a range was named as shifted.
 
-**Only tested:** that each failed read counts as a problem and is named; that the named ranges cover every difference that the last pass saw; and that `main` exits with that code. On a real disk, test/shifted.py checks the ranges' lines, counts and ends, and test/denied.py checks folders that can't be read or searched. Progress, estimates and escaping are only tested too.
+**Only tested:** that each failed read counts as a problem and is named; that the named ranges cover every difference that the last pass saw, even if the listed folder itself was replaced; and that `main` exits with that code. On a real disk, test/shifted.py checks the ranges' lines, counts and ends, and test/denied.py checks folders that can't be read or searched. Progress, estimates and escaping are only tested too.
 
 Changes are noticed by 64-bit fingerprints, and summaries are found by 128 bits of a path's SHA-256, so both rely on there being no collision.
 
 ### It stays within its allowance
-**Proved:** the shares of memory add up to no more than the allowance, and no list of keys holds more than its share.
+**Proved:** the shares of memory that the budget counts add up to no more than the allowance, and no list of keys holds more than the room it was given.
 
-**Only tested:** that the code, the runtime and the other parts fit in their shares. Those sizes are measured, so they can change with the toolchain or the kernel.
+**Only tested:** that the budget counts everything, and that the code, the runtime and the other parts fit in their shares. Those sizes are measured, so they can change with the toolchain or the kernel.
 - test/memory.py measures the peak at 2M and 4M, on deep, wide and crowded trees.
 - test/allowances.py measures it from 2M to 4G, with the longest paths and notes up to 128M. It also estimates what the peak would be if all that's reserved were touched.
 - slow/full_batches.py measures it from 40M to 128M with full batches, where it has reached 94%.
