@@ -4,10 +4,10 @@
 SPEC.md is a short brief, so these were decided without the owner.
 - **What is a name?** It's the whole path, compared byte by byte, as `find | LC_ALL=C sort` does. The locale is ignored. Ties in age or size are broken by that path.
 - **Which way do age and size run?** Oldest first and smallest first, and `--reverse` turns the whole order around, ties included. Age is the time of last modification, and size is the length in bytes, not the blocks on disk.
-- **What counts against the allowance?** The process's peak resident memory, with its code and stack. The stack holds the environment, and at 2M there's only room for a few hundred kilobytes of that. The kernel's caches of folders and inodes don't, since it takes them back by itself.
+- **What counts against the allowance?** The process's peak resident memory, with its code and stack. The kernel's caches of folders and inodes don't, since it takes them back by itself. The environment does, and at 2M there's only room for a few hundred kilobytes of it.
 - **Is a folder's access time a change?** No. The kernel may update it when the folder is read, as it does for `ls`.
 - **May an entry that changes be listed twice?** Yes. A file that grows after it was listed can come up again at its new size, since fixed memory can't remember every name. The range that holds its old line is then reported as shifted.
-- **What if entries arrive faster than they can be listed?** The listing ends, and leaves out the latecomers (see below). It could instead follow them for as long as they keep coming, but then it wouldn't reach what sorts after them.
+- **What if entries arrive faster than they can be listed?** The listing ends, and leaves out the latecomers (see below). It could instead follow them for as long as they keep coming, but then it wouldn't reach what sorts after them. Telling them apart takes a disk whose clock agrees with this machine's.
 
 ## Rules that must always hold
 1. It never uses more memory than I allowed, however large the tree is.
@@ -24,7 +24,7 @@ SPEC.md is a short brief, so these were decided without the owner.
 - Other disks that are mounted in the tree are entered. The runtime refuses /proc.
 - The last pass can't see a change that's made behind it, or one that was undone before it came.
 - A new entry may go unlisted if its place has been passed, if its branch is skipped, or if it sorts after all that the first pass found. Its range is then reported.
-- Once twice as many lines are printed as the first pass found entries, the listing says that entries arrive too fast, and catches up: it leaves out what was made or changed since the first pass, and reports those ranges. It goes by each entry's time of last change (ctime), so a write, a chmod or a new name inside a folder counts. A time that's still in the future doesn't, so a flood on a disk whose clock runs ahead can still keep the listing going.
+- Once twice as many lines are printed as the first pass found entries, the listing says that entries arrive too fast, and catches up: it leaves out what was made or changed since the first pass, and reports those ranges. It goes by each entry's time of last change (ctime), so a write, a chmod or a new name inside a folder counts. A time that's still in the future doesn't, so a flood on a disk whose clock runs ahead can still keep the listing going, and an entry whose stamp comes due during the run is taken for changed.
 - A folder's change is reported when it's next read, if it has a summary. Each pass names ten folders and counts the rest. A listing by name notices only names, and one by age or size notices that too.
 - The listing is checked in at most 256 ranges, and neighbors that have shifted are reported as one.
 - A folder that can't be read is listed, but what's in it isn't. One that can be read but not searched gives its entries to a listing by name, and none to one by age or size. The listed folder itself has to allow both, or the exit code is 2.
