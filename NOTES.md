@@ -1,15 +1,13 @@
 # Notes
 
 ## Open questions about the spec
-SPEC.md is a short brief, so these were decided without the owner.
-- **What is a name?** It's the whole path, compared byte by byte, as `find | LC_ALL=C sort` does. The locale is ignored. Ties in age or size are broken by that path.
-- **Which way do age and size run?** Oldest first and smallest first, and `--reverse` turns the whole order around, ties included. Age is the time of last modification, and size is the length in bytes, not the blocks on disk.
-- **What counts against the allowance?** The process's peak resident memory, with its code and stack. The kernel's caches of folders and inodes don't, since it takes them back by itself. The environment does, and at 2M there's only room for a few hundred kilobytes of it.
-- **Is a folder's access time a change?** No. The kernel may update it when the folder is read, as it does for `ls`.
-- **May an entry that changes be listed twice?** Yes. A file that grows after it was listed can come up again at its new size, since fixed memory can't remember every name. The range that holds its old line is then reported as shifted.
-- **What if entries arrive faster than they can be listed?** The listing ends, and leaves out the latecomers (see below). It could instead follow them for as long as they keep coming, but then it wouldn't reach what sorts after them. Telling them apart takes a disk whose clock agrees with this machine's.
+The ticket that added choices leaves these open, so they were decided without the owner.
+- **What if `--type`, a size or an age is given twice?** Each is a choice, so an entry has to meet both, and `--type file --type link` lists nothing. Taking only the last would hand `rm` entries that missed the first.
+- **What if the patterns don't fit in the allowance?** The ticket gives no limit on them, but rule 1 outranks it. They take their room from the batch, and if too little is left, the exit code is 2 and a larger `--memory` is asked for.
+- **Is a folder listed if it holds something that's excluded or not chosen?** Yes, if it meets the choices itself. So `rm -r` on the listing would remove more than was listed, where `rm` and `rm -d` wouldn't.
 
 ## Rules that must always hold
+These hold with any choices, for the chosen entries.
 1. It never uses more memory than I allowed, however large the tree is.
 2. It never creates or changes a file.
 3. If the tree holds still, I get exactly what a full sort would give, however many entries tie.
@@ -17,19 +15,35 @@ SPEC.md is a short brief, so these were decided without the owner.
 5. An entry that stays as it is for the whole run is listed exactly once, whatever happens around it.
 6. If part of the listing no longer matches the tree, or something couldn't be read, I'm told, and the exit code isn't 0.
 7. The listing ends, even if entries keep arriving faster than it's read.
+8. Nothing is listed that missed a choice when it was read, or that's below an excluded folder. I hand this listing to `rm`.
+9. If the tree holds still, I get exactly the full listing less the unchosen lines, and the total is exactly that of my lines.
 
 ## Other rules
+- A name is the whole path, compared byte by byte, as `find | LC_ALL=C sort` does. The locale is ignored. Ties in age or size are broken by that path.
+- Age runs oldest first and size smallest first, and `--reverse` turns the whole order around, ties included. Age is the time of last modification, and size is the length in bytes, not the blocks on disk.
+- The allowance is for the process's peak resident memory, with its code and stack. The kernel's caches of folders and inodes don't count, since it takes them back by itself. The environment does, and at 2M there's only room for a few hundred kilobytes of it.
+- A folder's access time isn't a change. The kernel may update it when the folder is read, as it does for `ls`.
+- An entry that changes may be listed twice. A file that grows after it was listed can come up again at its new size, since fixed memory can't remember every name. The range that holds its old line is then reported as shifted.
 - Folders, links and special files are entries too. The listed folder itself isn't. It may be a link, but no link below it is followed.
 - Each pass looks for the listed folder by the name that was given. If it's moved or replaced, or its link is pointed elsewhere, that's a change like any other: the listing goes on with what's there now, and the ranges that differ are reported.
 - Other disks that are mounted in the tree are entered. The runtime refuses /proc.
 - The last pass can't see a change that's made behind it, or one that was undone before it came.
 - A new entry may go unlisted if its place has been passed, if its branch is skipped, or if it sorts after all that the first pass found. Its range is then reported.
-- Once twice as many lines are printed as the first pass found entries, the listing says that entries arrive too fast, and catches up: it leaves out what was made or changed since the first pass, and reports those ranges. It goes by each entry's time of last change (ctime), so a write, a chmod or a new name inside a folder counts. A time that's still in the future doesn't, so a flood on a disk whose clock runs ahead can still keep the listing going, and an entry whose stamp comes due during the run is taken for changed.
+- Once twice as many lines are printed as the first pass found entries, the listing says that entries arrive too fast, and catches up: it leaves out what was made or changed since the first pass, and reports those ranges. It goes by each entry's time of last change (ctime), so a write, a chmod or a new name inside a folder counts, and the disk's clock has to agree with this machine's. A time that's still in the future doesn't, so a flood on a disk whose clock runs ahead can still keep the listing going, and an entry whose stamp comes due during the run is taken for changed.
 - A folder's change is reported when it's next read, if it has a summary. Each pass names ten folders and counts the rest. A listing by name notices only names, and one by age or size notices that too.
 - The listing is checked in at most 256 ranges, and neighbors that have shifted are reported as one.
-- A folder that can't be read is listed, but what's in it isn't. One that can be read but not searched gives its entries to a listing by name, and none to one by age or size. The listed folder itself has to allow both, or the exit code is 2.
+- A folder that can't be read is listed, but what's in it isn't. One that can be read but not searched gives its entries to a listing by name, and none whose age or size is needed, for the order, a choice or the total. The listed folder itself has to allow both, or the exit code is 2.
 - Each path that's left out is named once, up to 100 of them. Exit code 3 takes precedence over 1.
 - Fixed memory has to bound the way down a tree. A path below the folder can have 3 KiB plus 1/2048 of the allowance, which is never under 4,096 bytes. The names of subfolders that wait their turn can take 64 KiB plus 1/64 of it. That's at most 9 KiB for each level, as long as the crowded folders on the way down (those with over 1 KiB of subfolders' names) can stay open. They and the listed folder have 16 KiB for their full paths, at 128 bytes extra each, and beyond that all of a folder's subfolders have to wait. What doesn't fit is left out as "nested too deeply", and a larger `--memory` lists it.
 - Sizes such as `16M` are powers of 1,024. No more than 4 GiB is used, whatever is allowed. The allowance is reserved as address space at the start, so one that the machine can't give ends the program with 102.
 - A time outside the years 0 to 9999 is shown as `@SECONDS+0.NANOSECONDS` since 1970.
 - A listing that takes one pass and under five seconds prints no progress. The estimate of passes to go includes the last pass.
+
+### Choices and the total
+- Progress, notes of change and the last check count only chosen entries. An entry that starts or stops being chosen is a change, and no other change among the unchosen is. A long pass still speaks every five seconds, even if it has found nothing.
+- The unchosen cost no passes: if the chosen entries fit in one batch, there's one pass and the check.
+- An entry that's ruled out by its name or kind has no need of an age or size, so it's no problem if they can't be read. Nor is it if an unchosen entry's path is too long, unless it's a folder. A folder that isn't excluded has to be read.
+- The argument after `--name` or `--exclude` is the pattern, even if it starts with a dash. `]` is a plain byte, and a `/` is refused even after a backslash.
+- A SIZE is a whole number of bytes, so `1.1K` is 1,126.
+- A WHEN's number may be of any size, and a day is 24 hours. A time's fraction has one to nine digits. A time with an offset, a space or small letters is refused.
+- An entry that's listed twice counts twice in the total. Asking for the total doesn't make a listing by name notice a change of size.
