@@ -7,6 +7,7 @@ import xxh
 import ./batch { Batch, Window }
 import ./branches { Branches }
 import ./budget { Budget }
+import ./choices { Choices }
 import ./ledger { Ledger, Shift }
 import ./lines { Format }
 import ./notes { Notes, ShiftedRange }
@@ -74,14 +75,19 @@ spec fn Listing.has_surveyed(self, keys: [List<u8>]) -> Bool {
 spec fn has_met_problem() -> Bool { Walker.next returned some(:problem(_)) }
 
 // Fails only if the output is lost.
-pub fn print_tree(take top: Path, format: Format, budget: Budget) -> Outcome {
+pub fn print_tree(
+  take top: Path,
+  format: Format,
+  budget: Budget,
+  take choices: Choices = Choices {},
+) -> Outcome {
   // The exit code is never 0 if any walk left something out, or a shifted range was named.
   claim if succeeds and result.exit_code == 0 { not has_met_problem() }
   claim if succeeds and result.exit_code == 0 { Listing.tell_shift never called }
 
   var listing = Listing {
     format,
-    walker: Walker.new(top, format.order.by, budget.walk),
+    walker: Walker.new(top, format.order.by, budget.walk, choices),
     survey: Survey.new(budget.sample),
     branches: Branches.new(format.order, budget.summaries, budget.walk.max_levels()),
     printer: Printer.new(format),
@@ -203,6 +209,7 @@ fn Listing.walk(edit self, purpose: Purpose) {
 
     match step {
       :entry(rank) => @visit_entry(rank, purpose)
+      :unchosen => {}
       :folder => @visit_folder(purpose)
       :left => @leave_folder()
       :problem(problem) => {

@@ -6,10 +6,12 @@ import io
 import settings
 import system
 import ./budget { Allowance, Budget }
+import ./choices { Choices, Kind }
 import ./lines { Format }
 import ./listing
 import ./notes { Notes }
 import ./order { Field, Order }
+import ./pattern { Pattern }
 
 // Nothing on any disk is created or changed, and no other program is asked to.
 claim never uses files except [files.read]
@@ -24,6 +26,10 @@ data Options {
   memory: Text?,      // the most memory to use: at least 2M, and 16M unless it's given
   is_raw: Bool,       // end each line with a zero byte, and don't escape paths
   is_quiet: Bool,     // leave out progress, but not changes or problems
+
+  kinds: List<Kind>,            // list only this kind of entry
+  names: List<cli.AnyText>,     // list only names that match this, or another --name, with * and ?
+  excluded: List<cli.AnyText>,  // leave out names that match this, and all that's below them
 }
 
 Options is cli.Cli {
@@ -32,7 +38,10 @@ Options is cli.Cli {
   is_reversed as "-r --reverse",
   memory as "-m --memory SIZE",
   is_raw as "-0 --null",
-  is_quiet as "-q --quiet"
+  is_quiet as "-q --quiet",
+  kinds as "--type",
+  names as "--name PATTERN",
+  excluded as "--exclude PATTERN"
 }
 
 const cannot_start: u8 = 2
@@ -44,10 +53,25 @@ fn Options.allowance(self) -> Allowance? {
   Allowance.of(try settings.SizeBase.binary.parse_size(text))
 }
 
+fn Options.choices(self) -> Choices {
+  Choices {
+    kinds: @kinds,
+    names: read_patterns("--name", @names),
+    excluded: read_patterns("--exclude", @excluded),
+  }
+}
+
+fn read_patterns(option: LogLine, texts: [cli.AnyText]) -> List<Pattern> {
+  texts.map(text => Pattern.parse(system.raw_name_bytes(text.text()))) catch flaw {
+    fail cli.invalid("noroom", "{option} {flaw.message}")
+  }
+}
+
 fn main() -> u8 {
   options = cli.read<Options>("noroom") catch e { return cli.report(e) }
   allowance = options.allowance()
     else return cli.report(cli.invalid("noroom", "--memory has to be a size of at least 2M"))
+  choices = options.choices() catch e { return cli.report(e) }
   top: Path = options.folder?.path() else "."
   _ = io.Folder.open_to_read(top) catch e { return io.report(cannot_start, "noroom: {e}") }
 
@@ -58,7 +82,7 @@ fn main() -> u8 {
   )
 
   with Notes = notes.StandardError { shows_progress: not options.is_quiet } {
-    outcome = listing.print_tree(top, format, Budget.of(allowance)) catch e {
+    outcome = listing.print_tree(top, format, Budget.of(allowance), choices) catch e {
       if e.reason is :closed { return reader_left }
       return io.report(output_lost, "noroom: the listing is incomplete: {e}")
     }

@@ -75,3 +75,71 @@ test "a reader that goes away ends it with 141" with scenarios {
     expect process.wait_for_exit(1m) == 141
   })
 }
+
+// Choices
+
+// The files of the ticket's cases, with their lengths.
+const store: List<(Text, Int)> = [
+  ("shop/logs/app.log", 10),
+  ("shop/logs/app.log.1", 5),
+  ("shop/logs/.log", 3),
+  ("shop/logs/APP.LOG", 4),
+  ("shop/old.log/notes.txt", 5),
+  ("shop/keep/deep/big.log", 1025),
+  ("shop/sessions/sess_a", 0),
+  ("shop/sessions/sess_ab", 1),
+  ("shop/sessions/keep", 1024),
+  ("shop/keeper/shop/a.log", 2),
+]
+
+fn with_files(files: [(Text, Int)], scene: fn()) {
+  scenarios.run(main, autostart: false, () => {
+    main_host()
+      .edit_disk(disk => for (path, length) in files { disk.write_file(path, "x".repeat(length)) })
+    scene()
+  })
+}
+
+fn expect_listing(arguments: Str, lines: [Str]) {
+  expect run_command(arguments) == CommandResult { stdout: lines.map(line => "{line}\n").join("") }
+}
+
+fn expect_refusal(option: Str, value: Str) {
+  refused = run_command("shop {option} '{value}'")
+  expect refused.exit_code == 2 and refused.stdout == "" and refused.stderr.contains(option)
+}
+
+test "an entry has to be of the kind, and match any of the names" with scenarios {
+  with_files(store, () => {
+    expect_listing("shop --type file --name '*.log' --name 'sess_?'", [
+      "shop/keep/deep/big.log",
+      "shop/keeper/shop/a.log",
+      "shop/logs/.log",
+      "shop/logs/app.log",
+      "shop/sessions/sess_a",
+    ])
+    expect_listing("shop --type file --type folder", [])
+    expect_listing("shop --name -x", [])
+  })
+}
+
+test "what's excluded is left out with all below it, whatever else is chosen" with scenarios {
+  with_files(store, () => {
+    expect_listing(
+      "shop --exclude keep --exclude shop --exclude '*.1' --name '*.log*' --name 'keep*' --reverse",
+      ["shop/old.log", "shop/logs/app.log", "shop/logs/.log", "shop/keeper"],
+    )
+  })
+}
+
+test "a bad kind or pattern is refused by its option's name" with scenarios {
+  with_files(store, () => {
+    expect_refusal("--type", "socket")
+    for pattern in ["", "shop/keep", "[ab]", `a\`] {
+      for option in ["--name", "--exclude"] { expect_refusal(option, pattern) }
+    }
+
+    expect run_command("shop --type file --exclude shop/keep").stderr
+      .contains("--exclude can't have a /")
+  })
+}

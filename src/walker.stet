@@ -6,11 +6,13 @@
 import io
 import system { FileTime, FsError, OpenFile }
 import unix
+import ./choices { Choices }
 import ./order { Field, Rank }
 
 // Each step is about the walker's `path`.
 pub type Step =
   | entry(Rank)       // It's an entry to list, which may be a folder.
+  | unchosen          // It's an entry not to list. A `:folder` may follow, unless it's excluded.
   | folder            // It's a folder, or the top, and will be skipped unless `enter` is called.
   | left              // It's a folder that was entered, and is now done.
   | problem(Problem)  // It, or some of what's in it, is left out.
@@ -43,6 +45,7 @@ pub type Walker {
   top: Path,           // Each walk opens it again, since it may have been replaced.
   top_size: Size = 0,  // of its full path
   by: Field,
+  choices: Choices,
   limits: Limits,
   pub readonly path: List<u8>,  // below the top, which is ""
   levels: List<Level>,
@@ -68,12 +71,17 @@ const handle_bytes_per_path_byte = 4
 // The system takes just under 4,096 bytes.
 const longest_call_path = 4000
 
-pub fn Walker.new(take top: Path, by: Field, limits: Limits) -> Walker {
+pub fn Walker.new(
+  take top: Path,
+  by: Field,
+  limits: Limits,
+  take choices: Choices = Choices {},
+) -> Walker {
   var path = List<u8>(), levels = List<Level>(), waiting = List<u8>()
   path.reserve_exact(limits.longest_path)
   levels.reserve_exact(limits.max_levels())
   waiting.reserve_exact(limits.waiting)
-  Walker { top, by, limits, path, levels, waiting }
+  Walker { top, by, choices, limits, path, levels, waiting }
 }
 
 // Begins a walk, once the one before it has ended. Its first step is the `:folder` of the top.
@@ -220,21 +228,26 @@ fn Walker.read_more(edit self) -> Step? {
 // Returns none if the entry has been removed since its name was read.
 fn Walker.examine(edit self, entry: unix.Entry) -> Step? {
   add_name(edit @path, entry.name)
-  if @path.size > @limits.longest_path { return :problem(:too_deep) }
+  if @choices.excludes(entry.name) { return :unchosen }
 
-  var kind = entry.kind, rank = Rank.unranked
+  is_too_long = @path.size > @limits.longest_path
+  var kind = entry.kind, rank = Rank.unranked, is_chosen = @choices.allows(entry.name, kind)
 
-  // A listing by name needs no call for each entry, unless the disk doesn't report kinds.
-  if @by != :name or kind == :unknown {
+  // A listing by name needs no call for each entry, unless the disk doesn't report kinds. Nor does
+  // an entry that's already ruled out.
+  if (is_chosen and @by != :name) or kind == :unknown {
     match @stat(entry.name) {
       :ok(metadata) => {
         kind = metadata.kind
         rank = rank_of(metadata, @by)
+        is_chosen = @choices.allows(entry.name, kind)
       }
       :failed(:missing) => return none
-      :failed(reason) => return :problem(:unreadable(reason))
+      :failed(reason) => return :problem(if is_too_long { :too_deep } else { :unreadable(reason) })
     }
   }
+
+  if is_too_long and (is_chosen or kind == :folder) { return :problem(:too_deep) }
 
   // Subfolders wait until the rest of this read is done, so that only their names are kept.
   if kind == :folder {
@@ -243,7 +256,7 @@ fn Walker.examine(edit self, entry: unix.Entry) -> Step? {
     @waiting.extend(entry.name)
   }
 
-  :entry(rank)
+  if is_chosen { :entry(rank) } else { :unchosen }
 }
 
 // Of an entry in the folder that's being read.

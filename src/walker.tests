@@ -3,6 +3,7 @@ import io
 import system { FakeDisk }
 import unix
 import ./budget
+import ./pattern { Pattern }
 
 fn sample_disk() -> FakeDisk {
   var disk = FakeDisk.new()
@@ -16,14 +17,20 @@ const roomy = Limits { longest_path: 100, waiting: 100, open_paths: 1000, crowde
 
 // Walks "top", and returns its entries and problems in order of path. `enters` is asked about each
 // folder.
-fn walk<E>(by: Field, limits: Limits, enters: fn(Str) -> Bool fails E | io.Error) -> List<Text> {
-  var walker = Walker.new("top", by, limits)
+fn walk<E>(
+  by: Field,
+  limits: Limits,
+  enters: fn(Str) -> Bool fails E | io.Error,
+  choices: Choices = Choices {},
+) -> List<Text> {
+  var walker = Walker.new("top", by, limits, choices)
   var seen = List<Text>(), depth = 0
   walker.start()
   while walker.next() is some(step) {
     path = walker.path.utf8_lossy()
     match step {
       :entry(_) => seen.push(path)
+      :unchosen => {}
       :folder => if enters(path) and walker.enter() { depth += 1 }
       :left => depth -= 1
       :problem(problem) => seen.push("{path}: {problem}")
@@ -160,4 +167,58 @@ test "the least allowance finds everything, however crowded some folders are and
   seen = walk(:name, limits, folder => not folder.contains("/0"))
   expect seen.count(line => line.has(':')) == 0
   expect Set.of(seen).size == seen.size == 5 + made
+}
+
+// Choices
+
+fn chosen(choices: Choices, by: Field = :name, limits: Limits = roomy) -> List<Text> {
+  walk(by, limits, _ => true, choices)
+}
+
+fn named(pattern: Str) -> Choices { Choices { names: [Pattern.parse(pattern)] } }
+fn excluding(pattern: Str) -> Choices { Choices { excluded: [Pattern.parse(pattern)] } }
+
+test "each kind can be chosen, and a link is judged as itself" {
+  file_details.make_symlink("b", "top/link")
+  file_details.make_pipe("top/pipe", 0o600)
+  by = each(Field.all)
+  expect chosen(Choices { kinds: [:file] }, by) == ["a", "b/c", "b/d/e"]
+  expect chosen(Choices { kinds: [:folder] }, by) == ["b", "b/d"]
+  expect chosen(Choices { kinds: [:link] }, by) == ["link"]
+  expect chosen(Choices { kinds: [:other] }, by) == ["pipe"]
+}
+
+test "an entry is judged by the kind that it turns out to be" {
+  file_details.make_symlink("a", "top/link")
+  kind: system.FileKind = each(:unknown, :file)
+  FileInfo.read_names.answer_next(:ok(["a", "link"].map(name => unix.Entry {
+    name: copy name.bytes,
+    kind,
+  })))
+
+  FileInfo.read_names.answer_next(:ok([]))
+  expect chosen(Choices { kinds: [:file] }, :size) == ["a"]
+}
+
+test "an excluded folder is never opened, but one that isn't chosen has to be" {
+  file_details.chmod("top/b", 0)
+  expect chosen(excluding("b"), each(Field.all)) == ["a"]
+  expect chosen(named("a")) == ["a", "b: unreadable(access is denied)"]
+}
+
+test "the top is never excluded" { expect chosen(excluding("top")).size == 5 }
+
+test "an entry that's ruled out by its name or kind needn't be readable" {
+  Fs.denied = ["top/a"]
+  expect chosen(
+    each(named("b*"), Choices { kinds: [:folder], excluded: [Pattern.parse("d")] }),
+    :size,
+  ) == ["b"]
+}
+
+test "a path that's too long is only a problem if it's chosen, or may hold what is" {
+  expect chosen(named("c"), limits: Limits { ..roomy, longest_path: 3 }) == ["b/c"]
+  expect chosen(named("a"), limits: Limits { ..roomy, longest_path: 2 }) == ["a", "b/d: too_deep"]
+  expect chosen(excluding("d"), limits: Limits { ..roomy, longest_path: 2 })
+    == ["a", "b", "b/c: too_deep"]
 }
