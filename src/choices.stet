@@ -1,6 +1,8 @@
 // Which entries the operator wants listed.
 import system { FileKind }
+import unix
 import ./pattern { Pattern }
+import ./when { When }
 
 pub type Kind = file | folder | link | other
 
@@ -9,13 +11,34 @@ pub data Choices {
   kinds: List<Kind> = [],        // It has to be of each.
   names: List<Pattern> = [],     // Any may match.
   excluded: List<Pattern> = [],  // None may match, and nor may they match a folder above it.
+
+  // It has to be strictly so, for each.
+  larger_than: List<Int> = [],
+  smaller_than: List<Int> = [],
+  older_than: List<When> = [],
+  newer_than: List<When> = [],
 }
 
 pub fn Choices.excludes(self, name: [u8]) -> Bool { matches_any(@excluded, name) }
 
-// For an entry that isn't excluded.
+// Whether an entry that isn't excluded meets the choices that reading its folder can settle.
 pub fn Choices.allows(self, name: [u8], kind: FileKind) -> Bool {
   @kinds.all(wanted => wanted == kind_of(kind)) and (@names.is_empty() or matches_any(@names, name))
+}
+
+// Whether there are other choices than those.
+pub fn Choices.needs_metadata(self) -> Bool {
+  @larger_than.size + @smaller_than.size + @older_than.size + @newer_than.size > 0
+}
+
+// Whether an entry that isn't excluded meets every choice.
+pub fn Choices.chooses(self, name: [u8], metadata: unix.Metadata) -> Bool {
+  modified = when.of_file_time(metadata.modified)
+  @larger_than.all(bound => metadata.size > bound)
+    and @smaller_than.all(bound => metadata.size < bound)
+    and @older_than.all(bound => modified < bound)
+    and @newer_than.all(bound => modified > bound)
+    and @allows(name, metadata.kind)
 }
 
 fn matches_any(patterns: [Pattern], name: [u8]) -> Bool {

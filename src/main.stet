@@ -12,6 +12,7 @@ import ./listing
 import ./notes { Notes }
 import ./order { Field, Order }
 import ./pattern { Pattern }
+import ./when { When }
 
 // Nothing on any disk is created or changed, and no other program is asked to.
 claim never uses files except [files.read]
@@ -27,8 +28,12 @@ data Options {
   is_raw: Bool,       // end each line with a zero byte, and don't escape paths
   is_quiet: Bool,     // leave out progress, but not changes or problems
 
-  kinds: List<Kind>,            // list only this kind of entry
-  names: List<cli.AnyText>,     // list only names that match this, or another --name, with * and ?
+  kinds: List<Kind>,            // list only this kind; with two, an entry has to be both
+  names: List<cli.AnyText>,     // list only names that match this or another --name, with * and ?
+  larger_than: List<Text>,      // list only what's longer than this, such as 0 or 100M
+  smaller_than: List<Text>,     // list only what's shorter than this
+  older_than: List<Text>,       // list only what was modified before 30d, 2026-12-01 or the like
+  newer_than: List<Text>,       // list only what was modified after that
   excluded: List<cli.AnyText>,  // leave out names that match this, and all that's below them
 }
 
@@ -39,8 +44,12 @@ Options is cli.Cli {
   memory as "-m --memory SIZE",
   is_raw as "-0 --null",
   is_quiet as "-q --quiet",
-  kinds as "--type",
+  kinds as "--type KIND",
   names as "--name PATTERN",
+  larger_than as "--larger-than SIZE",
+  smaller_than as "--smaller-than SIZE",
+  older_than as "--older-than WHEN",
+  newer_than as "--newer-than WHEN",
   excluded as "--exclude PATTERN"
 }
 
@@ -53,11 +62,15 @@ fn Options.allowance(self) -> Allowance? {
   Allowance.of(try settings.SizeBase.binary.parse_size(text))
 }
 
-fn Options.choices(self) -> Choices {
+fn Options.choices(self, now: Moment) -> Choices {
   Choices {
     kinds: @kinds,
     names: read_patterns("--name", @names),
     excluded: read_patterns("--exclude", @excluded),
+    larger_than: read_sizes("--larger-than", @larger_than),
+    smaller_than: read_sizes("--smaller-than", @smaller_than),
+    older_than: read_times("--older-than", @older_than, now),
+    newer_than: read_times("--newer-than", @newer_than, now),
   }
 }
 
@@ -67,11 +80,25 @@ fn read_patterns(option: LogLine, texts: [cli.AnyText]) -> List<Pattern> {
   }
 }
 
+fn read_sizes(option: LogLine, texts: [Text]) -> List<Int> {
+  texts.map(text => {
+    settings.SizeBase.binary.parse_size(text)
+      else fail cli.invalid("noroom", "{option} has to be a size, such as 0 or 100M")
+  })
+}
+
+fn read_times(option: LogLine, texts: [Text], now: Moment) -> List<When> {
+  forms: LogLine = "30d (or s, m or h), 2026-12-01 or 2026-12-01T08:30:00Z"
+  texts.map(text => {
+    when.parse(text, now) else fail cli.invalid("noroom", "{option} has to be written like {forms}")
+  })
+}
+
 fn main() -> u8 {
   options = cli.read<Options>("noroom") catch e { return cli.report(e) }
   allowance = options.allowance()
     else return cli.report(cli.invalid("noroom", "--memory has to be a size of at least 2M"))
-  choices = options.choices() catch e { return cli.report(e) }
+  choices = options.choices(Clock.now()) catch e { return cli.report(e) }
   top: Path = options.folder?.path() else "."
   _ = io.Folder.open_to_read(top) catch e { return io.report(cannot_start, "noroom: {e}") }
 

@@ -1,4 +1,5 @@
 // These tests run the real main on a simulated machine.
+import tasks
 import server/scenarios { CommandResult, main_host, run_command, start_command }
 
 fn with_shop(scene: fn()) {
@@ -141,5 +142,52 @@ test "a bad kind or pattern is refused by its option's name" with scenarios {
 
     expect run_command("shop --type file --exclude shop/keep").stderr
       .contains("--exclude can't have a /")
+  })
+}
+
+test "an entry has to be within every size and time" with scenarios {
+  with_files(store, () => {
+    expect_listing("shop --type file --larger-than 3 --smaller-than 1K --by size --reverse", [
+      "10\tshop/logs/app.log",
+      "5\tshop/old.log/notes.txt",
+      "5\tshop/logs/app.log.1",
+      "4\tshop/logs/APP.LOG",
+    ])
+    big = ["shop/keep/deep/big.log"]
+    expect_listing("shop --type file --larger-than 1K --larger-than 0", big)
+    expect_listing(
+      "shop --name big.log --newer-than 2001-01-01T00:00:00.000000001Z --older-than 9999-01-01",
+      big,
+    )
+    expect_listing("shop --older-than 30d --by age", [])
+    expect_listing("shop --smaller-than 0K", [])
+  })
+}
+
+test "a count goes back from when the run began" with scenarios {
+  with_files([("t/a", 1)], () => {
+    expect tasks.sleep(90m) == :woke
+    expect_listing("t --older-than 1h --newer-than 2h", ["t/a"])
+    expect_listing("t --older-than 2h", [])
+    expect_listing("t --newer-than 1h", [])
+  })
+}
+
+test "patterns match bytes, and can be escaped" with scenarios {
+  names = ["a*b", "axb", "[1].txt", "1.txt", "é.c", "e.c", "ee.c"]
+  with_files(names.map(name => ("t/{name}", 1)), () => {
+    expect_listing(`t --name 'a\*b' --name '\[?].txt' --name '??.c' --newer-than 1h`, [
+      "t/[1].txt", "t/a*b", "t/ee.c", "t/é.c",
+    ])
+  })
+}
+
+test "a bad size or time is refused by its option's name" with scenarios {
+  with_files(store, () => {
+    for value in ["", "-1", "lots", "2026-02-30"] {
+      for option in ["--larger-than", "--smaller-than", "--older-than", "--newer-than"] {
+        expect_refusal(option, value)
+      }
+    }
   })
 }

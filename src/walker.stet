@@ -233,14 +233,13 @@ fn Walker.examine(edit self, entry: unix.Entry) -> Step? {
   is_too_long = @path.size > @limits.longest_path
   var kind = entry.kind, rank = Rank.unranked, is_chosen = @choices.allows(entry.name, kind)
 
-  // A listing by name needs no call for each entry, unless the disk doesn't report kinds. Nor does
-  // an entry that's already ruled out.
-  if (is_chosen and @by != :name) or kind == :unknown {
+  // Names and kinds need no call for each entry, unless the disk doesn't report kinds.
+  if (is_chosen and @needs_metadata()) or kind == :unknown {
     match @stat(entry.name) {
       :ok(metadata) => {
         kind = metadata.kind
         rank = rank_of(metadata, @by)
-        is_chosen = @choices.allows(entry.name, kind)
+        is_chosen = @choices.chooses(entry.name, metadata)
       }
       :failed(:missing) => return none
       :failed(reason) => return :problem(if is_too_long { :too_deep } else { :unreadable(reason) })
@@ -258,6 +257,8 @@ fn Walker.examine(edit self, entry: unix.Entry) -> Step? {
 
   if is_chosen { :entry(rank) } else { :unchosen }
 }
+
+fn Walker.needs_metadata(self) -> Bool { @by != :name or @choices.needs_metadata() }
 
 // Of an entry in the folder that's being read.
 fn Walker.stat(self, name: [u8]) -> FileInfo.stat {

@@ -1,6 +1,6 @@
 import file_details
 import io
-import system { FakeDisk }
+import system { FakeDisk, FileTime }
 import unix
 import ./budget
 import ./pattern { Pattern }
@@ -221,4 +221,25 @@ test "a path that's too long is only a problem if it's chosen, or may hold what 
   expect chosen(named("a"), limits: Limits { ..roomy, longest_path: 2 }) == ["a", "b/d: too_deep"]
   expect chosen(excluding("d"), limits: Limits { ..roomy, longest_path: 2 })
     == ["a", "b", "b/c: too_deep"]
+}
+
+test "sizes and times are compared strictly" {
+  for number in 1..=3 {
+    Fs.write_file("top/n{number}", "x".repeat(number))
+    modified = FileTime.from_nanos(number)
+    file_details.set_times("top/n{number}", modified, modified)
+  }
+
+  (by, numbered) = (each(Field.all), named("n?"))
+  expect chosen(Choices { ..numbered, larger_than: [2] }, by) == ["n3"]
+  expect chosen(Choices { ..numbered, smaller_than: [2] }, by) == ["n1"]
+  expect chosen(Choices { ..numbered, older_than: [2] }, by) == ["n1"]
+  expect chosen(Choices { ..numbered, newer_than: [2] }, by) == ["n3"]
+}
+
+test "an entry is only examined if a choice needs that" {
+  Fs.denied = ["top/a"]
+  expect chosen(Choices { ..named("a"), kinds: [:file] }) == ["a"]
+  expect FileInfo.stat never called
+  expect chosen(Choices { ..named("a"), larger_than: [0] }) == ["a: unreadable(access is denied)"]
 }
