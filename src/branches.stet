@@ -12,13 +12,13 @@ import ./tally { Tally }
 // What's known of a folder and everything below it.
 data Branch {
   unlisted: Span? = none,  // covers every key that hadn't been listed when the branch was read
-  weight: Int = 0,         // about how many entries it has
+  weight: Int = 0,         // about how many entries it has, chosen or not
 }
 
 // Half of the SHA-256 of a folder's path. A path can be long, and an inode can have several paths.
 type FolderId = [u8; 16]
 
-// `own` is of the entries that are directly in the folder, as `pass` found them.
+// `own` is of the chosen entries that are directly in the folder, as `pass` found them.
 data Summary { id: FolderId, branch: Branch, own: Tally, pass: Int }
 
 // A folder that the walk is in, as far as it's been read.
@@ -140,6 +140,13 @@ pub fn Branches.add_entry(edit self, key: [u8], hash: u64, window: Window) {
   @open[@open.size - 1].own.add(hash)
   unlisted: Span? = if key >= window.from[..] { Span.of_key(@order, key) } else { none }
   @add_to_open(Branch { unlisted, weight: 1 })
+}
+
+// It has nothing to list, but makes the branch more worth skipping.
+pub fn Branches.add_unchosen(edit self) {
+  claim @only_adds_to(old self)
+
+  @add_to_open(Branch { weight: 1 })
 }
 
 // Something couldn't be read, and might have any rank, so every pass will try it again.

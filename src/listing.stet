@@ -209,7 +209,10 @@ fn Listing.walk(edit self, purpose: Purpose) {
 
     match step {
       :entry(rank) => @visit_entry(rank, purpose)
-      :unchosen => {}
+      :unchosen => {
+        @progress.count_entry(is_chosen: false)
+        @branches.add_unchosen()
+      }
       :folder => @visit_folder(purpose)
       :left => @leave_folder()
       :problem(problem) => {

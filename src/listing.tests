@@ -10,8 +10,10 @@ import system { FakeDisk, FakeStdout, FileTime }
 import time
 import unix
 import ./branches { Change }
+import ./choices { Kind }
 import ./notes { Note, Notes, ShiftedRange }
 import ./order { Order }
+import ./pattern { Pattern }
 import ./walker
 
 shared type FakeNotes { told: List<Note> = [] }
@@ -32,8 +34,8 @@ const tiny = Budget {
   batch: 400,
 }
 
-fn list(order: Order, budget: Budget = tiny) -> Outcome {
-  print_tree("t", Format.new(order, "t"), budget)
+fn list(order: Order, budget: Budget = tiny, wish: Wish = Wish {}) -> Outcome {
+  print_tree("t", Format.new(order, "t"), budget, wish.choices())
 }
 
 fn printed_lines() -> List<Text> { Stdout.out.utf8_lossy().lines().map(line => copy line) }
@@ -43,10 +45,57 @@ fn printed_lines() -> List<Text> { Stdout.out.utf8_lossy().lines().map(line => c
 // Rows compare as the listing should: by size or time, and then by path.
 type Row = (Int, Text)
 
-fn rows_on_disk(order: Order) -> List<Row> {
+// Choices that each rule out a part of the random trees.
+data Wish {
+  kind: Kind? = none,
+  wants_names: Bool = false,
+  excludes: Bool = false,
+  size: Side = :either,  // of one byte
+  time: Side = :either,  // of the start of 1970
+}
+
+type Side = either | below | above
+
+fn Wish.choices(self) -> Choices {
+  Choices {
+    kinds: if @kind is some(kind) { [kind] } else { [] },
+    names: if @wants_names { patterns(["a*", "?"]) } else { [] },
+    excluded: if @excludes { patterns(["b", "a."]) } else { [] },
+    larger_than: if @size == :above { [1] } else { [] },
+    smaller_than: if @size == :below { [1] } else { [] },
+    older_than: if @time == :below { [0] } else { [] },
+    newer_than: if @time == :above { [0] } else { [] },
+  }
+}
+
+fn patterns(texts: [Str]) -> List<Pattern> {
+  texts.map(text => Pattern.parse(text)) catch flaw { panic("a test's pattern is {flaw}") }
+}
+
+fn Wish.is_met(self, path: Str, metadata: unix.Metadata) -> Bool {
+  names = path.split('/').list()
+  own = names[names.size - 1]
+  not (@excludes and (names.has("b") or names.has("a.")))
+    and (not @wants_names or own.starts_with("a") or own.size == 1)
+    and (@kind is none or @kind?.name == metadata.kind.name)
+    and @size.has(metadata.size - 1)
+    and @time.has(metadata.modified.to_nanos() else panic("the tests' times are recent"))
+}
+
+fn Side.has(self, number: Int) -> Bool {
+  match self {
+    :either => true
+    :below => number < 0
+    :above => number > 0
+  }
+}
+
+fn rows_on_disk(order: Order, wish: Wish = Wish {}) -> List<Row> {
   var rows = List<Row>()
   file_trees.walk_in(io.Folder.open_to_read("t"), entry => {
-    if entry.event is :found(_) and file_trees.metadata_of(entry) is some(metadata) {
+    if entry.event is :found(_)
+        and file_trees.metadata_of(entry) is some(metadata)
+        and wish.is_met(entry.relative_path.utf8_lossy(), metadata) {
       rank = match order.by {
         :name => 0
         :size => metadata.size
@@ -122,6 +171,24 @@ test "a still tree is listed as a full sort would" (order: Order, seed: u32, fil
   expect Fs.changes_tried == changes and Disk.open_count() == 0
 }
 
+test "with choices, it's the full listing less the unchosen lines" (
+  order: Order,
+  seed: u32,
+  wish: Wish,
+) {
+  var rng = random.new(seed)
+  make_tree(edit rng, 60)
+
+  expect list(order, tiny, wish) == :exact
+  rows = rows_on_disk(order, wish)
+  expect printed_rows(order) == in_order(order, rows)
+  expect Notes.told.all(note => if note is :pass_done(estimate) {
+    estimate.total == rows.size
+  } else {
+    note is :checking(_, _) | :nothing_shifted
+  })
+}
+
 // Changing trees
 
 // Many removals and moves turn out to be impossible, and change nothing.
@@ -157,6 +224,7 @@ fn replace_top_at_random(edit rng: random.Rng, aside: Str) {
 // Changes the tree just before some of the program's reads, and tracks which rows never changed.
 shared type Meddler {
   order: Order,
+  wish: Wish,
   rng: random.Rng,
   changes_left: Int,
   steady: List<Row>,
@@ -176,7 +244,7 @@ fn Meddler.meddle(edit self) {
       change_at_random(edit @rng)
     }
 
-    rows_on_disk(@order)
+    rows_on_disk(@order, @wish)
   } catch e {
     panic("the fake disk failed: {e}")
   }
@@ -232,12 +300,27 @@ test "the listing is checked against whatever its paths lead to by then" (
   expect_rules_hold(order, seed, changes, may_replace_top: true)
 }
 
-fn expect_rules_hold(order: Order, seed: u32, changes: ChangeCount, may_replace_top: Bool) {
+test "those rules hold for the chosen entries, and no other change is reported" (
+  order: Order,
+  seed: u32,
+  changes: ChangeCount,
+  wish: Wish,
+) {
+  expect_rules_hold(order, seed, changes, may_replace_top: false, wish: wish)
+}
+
+fn expect_rules_hold(
+  order: Order,
+  seed: u32,
+  changes: ChangeCount,
+  may_replace_top: Bool,
+  wish: Wish = Wish {},
+) {
   var rng = random.new(seed)
   make_tree(edit rng, 30)
-  steady = rows_on_disk(order)
-  with FileInfo = Meddler { order, rng, changes_left: changes, steady, may_replace_top } {
-    outcome = list(order)
+  steady = rows_on_disk(order, wish)
+  with FileInfo = Meddler { order, wish, rng, changes_left: changes, steady, may_replace_top } {
+    outcome = list(order, tiny, wish)
     expect outcome != :incomplete
 
     rows = printed_rows(order)
@@ -247,7 +330,7 @@ fn expect_rules_hold(order: Order, seed: u32, changes: ChangeCount, may_replace_
     // A change that's made behind the check's back can't be noticed.
     if FileInfo.has_changed_during_check { return }
     FileInfo.changes_left = 0
-    expect_shifts_cover(rows, in_order(order, rows_on_disk(order)), outcome)
+    expect_shifts_cover(rows, in_order(order, rows_on_disk(order, wish)), outcome)
   }
 }
 
@@ -274,6 +357,27 @@ test "a pass reads only the few branches that have something for it" {
   folders_read = FileInfo.read_names.calls.count(call => call.args.start)
   expect passes >= 40 and folders_read <= 4 * passes  // It would be 21 for each, without skipping.
   expect printed_rows(order) == in_order(order, rows_on_disk(order))
+}
+
+test "unchosen entries cost no passes" {
+  make_daily_folders(_ => 0)
+  for day in 0..10 { Fs.write_file("t/{day}/5", "large") }
+
+  order = Order { by: each(:name, :age, :size), is_reversed: each(false, true) }
+  expect list(order, tiny, Wish { kind: :file, size: :above }) == :exact
+  expect printed_lines().size == 10 and Notes.told == []
+  expect FileInfo.read_names.calls.count(call => call.args.start) == 2 * 21
+}
+
+test "a large branch with nothing chosen is remembered, and isn't read in every pass" {
+  for number in 0..100 { Fs.write_file("t/junk/{number}", "") }
+  for number in 0..60 {
+    Fs.write_file("t/{number % 30}/{number}", "x".repeat(2 + number))
+  }
+
+  expect list(Order { by: :size }, tiny, Wish { kind: :file, size: :above }) == :exact
+  passes = Notes.told.count(note => note is :pass_done(_)) + 2
+  expect passes > 6 and FileInfo.stat.calls.size <= 60 * passes + 2 * 100
 }
 
 // Changes between passes
@@ -315,6 +419,24 @@ test "a file that grows after it's listed comes up again, and its first line is 
   expect printed_lines().filter(line => line.ends_with("t/1")) == ["1\tt/1", "25\tt/1"]
   range = ShiftedRange { from: "t/1 (1)", until: "t/2 (2)", lines_before: 1, listed: 1, found: 0 }
   expect Notes.told.filter(note => note is :shifted(_)) == [:shifted(range)]
+}
+
+test "starting or ceasing to be chosen is a change, and other changes among the unchosen aren't" {
+  for number in 0..30 { Fs.write_file("t/{number}", "chosen") }
+  Fs.write_file("t/-small", "")
+  (path, contents, outcome) = each(
+    ("t/-small", "x", Outcome.exact),
+    ("t/-new", "x", Outcome.exact),
+    ("t/-small", "grown", Outcome.shifted),
+    ("t/0", "", Outcome.shifted),
+  )
+
+  with Notes = Writer { files: [(path, contents)] } {
+    expect list(Order { by: :name }, tiny, Wish { size: :above }) == outcome
+  }
+
+  expect printed_lines().size == 30
+  expect Notes.told.any(note => note is :folder_changed(_, _, _)) == (outcome == :shifted)
 }
 
 test "a new entry in a finished branch is reported, though no pass lists it" {

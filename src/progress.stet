@@ -10,6 +10,7 @@ const entries_per_look = 1024
 pub type Progress {
   pub readonly pass: Int = 0,  // The first is 1.
   entries_read: Int = 0,       // in this pass
+  entries_chosen: Int = 0,     // among those
   started: MonotonicTime,
   first_pass_took: Duration = 0s,
   last_told: MonotonicTime,
@@ -23,16 +24,19 @@ pub fn Progress.new() -> Progress {
 pub fn Progress.begin_pass(edit self) {
   @pass += 1
   @entries_read = 0
+  @entries_chosen = 0
 }
 
-pub fn Progress.count_entry(edit self) {
+// Only the chosen entries are told of, but the others take time too.
+pub fn Progress.count_entry(edit self, is_chosen: Bool = true) {
+  if is_chosen { @entries_chosen += 1 }
   @entries_read += 1
   if @entries_read % entries_per_look != 0 { return }
 
   now = Clock.monotonic()
   if now - @last_told >= longest_silence {
     @last_told = now
-    Notes.tell(:reading(@pass, @entries_read))
+    Notes.tell(:reading(@pass, @entries_chosen))
   }
 }
 

@@ -24,3 +24,12 @@ test "a long pass says that it's still reading" {
 
   expect Notes.tell.calls.map(call => call.args.note) == [:reading(1, 5120), :reading(1, 10_240)]
 }
+
+test "it says so among unchosen entries too, but doesn't count them" {
+  var progress = Progress.new()
+  progress.begin_pass()
+  progress.count_entry()
+  expect tasks.sleep(5s) == :woke
+  for _ in 0..1024 { progress.count_entry(is_chosen: false) }
+  expect Notes.tell.calls.map(call => call.args.note) == [:reading(1, 1)]
+}
