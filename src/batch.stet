@@ -36,11 +36,11 @@ pub spec fn Batch.has_missed(self, key: [u8]) -> Bool {
 // How many keys are looked at to choose where a full batch is cut.
 const probe_count = 255
 
-// `memory` has to hold any two of the keys that will be offered.
-pub fn Batch.new(memory: key_list.Memory) -> Batch {
+// `memory` has to hold any two of the keys that will be offered, with their tags.
+pub fn Batch.new(memory: key_list.Memory, tag_size: u8 = 0) -> Batch {
   claim result.window == Window {} and result.offered.size == 0
 
-  Batch { window: Window {}, keys: KeyList.new(memory) }
+  Batch { window: Window {}, keys: KeyList.new(memory, tag_size) }
 }
 
 pub fn Batch.start(edit self, take window: Window) {
@@ -51,12 +51,12 @@ pub fn Batch.start(edit self, take window: Window) {
   @keys.clear()
 }
 
-pub fn Batch.offer(edit self, key: [u8]) {
+pub fn Batch.offer(edit self, key: [u8], tag: [u8] = []) {
   claim @offered == old @offered + [key] and @window.from == old @window.from
 
   while @window.has(key) {
     if @keys.has_room_for(key) {
-      @keys.push(key)
+      @keys.push(key, tag)
       break
     }
 

@@ -26,3 +26,15 @@ test "a batch ends up mostly full, whichever way its keys arrive" {
   expect 800 <= held.size <= 1000
   expect held == List.filled_by(held.size, index => copy u32(index).be_bytes()[..])
 }
+
+test "each key keeps its tag through narrowing and sorting, and isn't ordered by it" (
+  keys: List<Key>,
+) {
+  var batch = Batch.new(each(130, 400), 4)
+  for index, key in keys { batch.offer(key, (~u32(index)).be_bytes()) }
+
+  held = batch.sorted_keys()
+  expect held == keys.filter(key => batch.window.has(key)).sorted()
+  offered_at = List.filled_by(held.size, index => Int(~batch.keys.tag(index).load_be32(0)))
+  expect offered_at.map(at => keys[at]) == held and Set.of(offered_at).size == held.size
+}

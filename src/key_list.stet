@@ -1,5 +1,8 @@
 // A list of keys that lives in a fixed amount of memory. It's allocated once and never grows, and
 // its keys lie end to end, so that they cost nothing beyond their bytes and a slot.
+//
+// Each key can be followed by a tag, of a size that's fixed for the list. A tag goes wherever its
+// key does, and plays no part in the order.
 import sorted
 
 // Slots hold offsets as u32s, so one list can't use more than this.
@@ -9,19 +12,22 @@ pub type Memory = Int where 0 <= it <= max_memory
 
 const slot_size = 8
 
-data Slot { at: u32, size: u32 }
+data Slot { at: u32, size: u32 }  // of a key and its tag
 
 pub type KeyList {
   bytes: List<u8>,
   slots: List<Slot>,
   pub readonly byte_room: Memory,
   pub readonly key_room: Memory,
+  pub readonly tag_size: u8,
 }
   // A list never outgrows the room that it reserved.
   claim @bytes.size <= @byte_room and @slots.size <= @key_room
 
   // Each key has bytes of its own.
-  claim every slot in @slots { slot.at + slot.size <= @bytes.size }
+  claim every slot in @slots {
+    slot.at + slot.size <= @bytes.size and slot.size >= @tag_size
+  }
   claim are_all_apart(@slots)
 
 spec fn are_all_apart(slots: [Slot]) -> Bool {
@@ -36,26 +42,28 @@ spec fn are_apart(a: Slot, b: Slot) -> Bool { a.at + a.size <= b.at or b.at + b.
 pub spec fn KeyList.items(self) -> [[u8]] {
   claim every key in result { key.size <= max_memory }
 
-  @slots.map(slot => bytes_of(@bytes, slot))
+  @slots.map(slot => untagged(bytes_of(@bytes, slot), @tag_size))
 }
+
+spec fn untagged(bytes: [u8], tag_size: u8) -> [u8] { bytes[..max(bytes.size - tag_size, 0)] }
 
 spec fn bytes_of(bytes: [u8], slot: Slot) -> [u8] {
   if slot.at + slot.size <= bytes.size { bytes[slot.at..slot.at + slot.size] } else { [] }
 }
 
-// A fifth of the memory goes to slots, which suits keys of 32 bytes. The split is fixed because
+// The memory is split between bytes and slots to suit keys of 32 bytes. The split is fixed because
 // pages that have been touched stay resident: if it followed the keys, a pass of short ones and a
 // pass of long ones would together take more than `memory`.
-pub fn KeyList.new(memory: Memory) -> KeyList {
+pub fn KeyList.new(memory: Memory, tag_size: u8 = 0) -> KeyList {
   claim result.byte_room + result.key_room * slot_size <= memory
   claim result.items().size == 0
 
-  key_room = memory / 5 / slot_size
+  key_room = memory / (32 + Int(tag_size) + slot_size)
   byte_room = memory - key_room * slot_size
   var bytes = List<u8>(), slots = List<Slot>()
   bytes.reserve_exact(byte_room)
   slots.reserve_exact(key_room)
-  KeyList { bytes, slots, byte_room, key_room }
+  KeyList { bytes, slots, byte_room, key_room, tag_size }
 }
 
 pub fn KeyList.count(self) -> Size {
@@ -67,21 +75,29 @@ pub fn KeyList.count(self) -> Size {
 pub fn KeyList.key(self, index: Int) -> [u8] {
   claim 0 <= index < @items().size and result == @items()[index]
 
-  key_in(@bytes, @slots[index])
+  key_in(@bytes, @slots[index], @tag_size)
 }
 
-inline fn key_in(bytes: [u8], slot: Slot) -> [u8] { bytes[slot.at..Int(slot.at) + slot.size] }
+pub fn KeyList.tag(self, index: Int) -> [u8] {
+  end = Int(@slots[index].at) + @slots[index].size
+  @bytes[end - @tag_size..end]
+}
+
+inline fn key_in(bytes: [u8], slot: Slot, tag_size: u8) -> [u8] {
+  bytes[slot.at..Int(slot.at) + slot.size - tag_size]
+}
 
 pub fn KeyList.has_room_for(self, key: [u8]) -> Bool {
-  @slots.size < @key_room and @bytes.size + key.size <= @byte_room
+  @slots.size < @key_room and @bytes.size + key.size + @tag_size <= @byte_room
 }
 
-pub fn KeyList.push(edit self, key: [u8]) {
-  require @has_room_for(key)
+pub fn KeyList.push(edit self, key: [u8], tag: [u8] = []) {
+  require @has_room_for(key), tag.size == @tag_size
   claim @items() == (old self).items() + [key]
 
-  @slots.push(Slot { at: u32(@bytes.size), size: u32(key.size) })
+  @slots.push(Slot { at: u32(@bytes.size), size: u32(key.size + tag.size) })
   @bytes.extend(key)
+  @bytes.extend(tag)
 }
 
 pub fn KeyList.clear(edit self) {
@@ -110,11 +126,11 @@ pub fn KeyList.retain(edit self, keep: fn(Int, [u8]) -> Bool) {
     invariant every i in 0..kept, j in 0..i { @slots[j].at + @slots[j].size <= @slots[i].at }
     invariant kept == those_kept(before.items(), index, keep).size
     invariant every i in 0..kept {
-      bytes_of(@bytes, @slots[i]) == those_kept(before.items(), index, keep)[i]
+      untagged(bytes_of(@bytes, @slots[i]), @tag_size) == those_kept(before.items(), index, keep)[i]
     }
 
     slot = @slots[index]
-    if not keep(index, key_in(@bytes, slot)) { continue }
+    if not keep(index, key_in(@bytes, slot, @tag_size)) { continue }
     @bytes.copy_items(slot.at, end, slot.size)
     @slots[kept] = Slot { at: u32(end), size: slot.size }
     kept += 1
@@ -143,19 +159,20 @@ pub spec fn those_kept(keys: [[u8]], count: Int, keep: fn(Int, [u8]) -> Bool) ->
 pub fn KeyList.sort(edit self) {
   claim is_permutation(@items(), (old self).items())
 
-  sorted.sort_unstable(edit @slots, (a, b) => is_before(@bytes, a, b))
+  sorted.sort_unstable(edit @slots, (a, b) => is_before(@bytes, a, b, @tag_size))
 }
 
 // KeyList's claim puts every slot in range, but the sort's own proof needs this never to panic.
-fn is_before(bytes: [u8], a: Slot, b: Slot) -> Bool {
+fn is_before(bytes: [u8], a: Slot, b: Slot, tag_size: u8) -> Bool {
   claim never panics
 
   Int(a.at) + a.size <= bytes.size
     and Int(b.at) + b.size <= bytes.size
-    and key_in(bytes, a) < key_in(bytes, b)
+    and min(a.size, b.size) >= tag_size
+    and key_in(bytes, a, tag_size) < key_in(bytes, b, tag_size)
 }
 
 // Returns how many keys of a sorted list are at or before `key`.
 pub fn KeyList.count_through(self, key: [u8]) -> Size {
-  @slots.partition_point(slot => key_in(@bytes, slot) <= key)
+  @slots.partition_point(slot => key_in(@bytes, slot, @tag_size) <= key)
 }

@@ -71,6 +71,7 @@ pub fn Survey.passes_from(self, from: [u8], batch: KeyList) -> Int {
 fn Survey.batches_for(self, keys: Int, bytes: Int, batch: KeyList) -> F64 {
   if keys == 0 { return 0.0 }
   entries_per_key = F64(@count) / F64(@sample.count())
-  share = max(F64(keys) / F64(batch.key_room), F64(bytes) / F64(batch.byte_room))
+  tagged_bytes = bytes + keys * batch.tag_size
+  share = max(F64(keys) / F64(batch.key_room), F64(tagged_bytes) / F64(batch.byte_room))
   share * entries_per_key / planned_fill
 }

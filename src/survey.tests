@@ -8,13 +8,13 @@ fn survey_of(keys: [List<u8>], memory: key_list.Memory) -> Survey {
   survey
 }
 
-test "planned windows about fill a batch, with short keys or long ones" {
-  (width, batch_holds) = each((8, 2000), (64, 1000))
+test "planned windows about fill a batch, with short keys, long ones or tags" {
+  (width, tag_size, batch_holds) = each((8, u8(0), 2000), (64, u8(0), 1000), (32, u8(40), 1000))
   keys = List.filled_by(20_000, index => copy (index * 7919 % 20_000).zero_pad(width).bytes)
 
   // A quarter of the keys fit, which puts the sampling error at about 6% of a batch.
   survey = survey_of(keys, 80_000 * 5500 / batch_holds)
-  batch = KeyList.new(80_000)
+  batch = KeyList.new(80_000, tag_size)
   expect survey.count == 20_000 and keys.max() == survey.last_key
 
   var from = List<u8>(), passes = 1
