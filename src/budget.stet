@@ -4,6 +4,7 @@ import ./branches
 import ./key_list
 import ./ledger
 import ./order
+import ./room
 import ./walker
 
 const kib = 1024
@@ -44,7 +45,7 @@ pub fn Budget.of(allowance: Allowance) -> Budget {
   claim result.walk.longest_path >= 4096
 
   // A batch always has room to get somewhere.
-  claim result.batch >= 4 * (result.walk.longest_path + order.key_overhead)
+  claim result.batch >= 4 * (result.walk.longest_path + order.key_overhead + room.tag_size)
 
   usable = min(allowance, key_list.max_memory)
   others = Budget {

@@ -15,6 +15,7 @@ import ./order { Rank }
 import ./printer { Printer }
 import ./problems { Problems }
 import ./progress { Progress }
+import ./room { Room, Total }
 import ./survey { Survey }
 import ./walker { Walker }
 
@@ -49,6 +50,8 @@ type Listing {
   seed: u64,                 // for hashing keys, so that nobody can choose names that hash alike
   folders_changed: Int = 0,  // in this pass
   key: List<u8> = [],        // the current entry's
+  tag: List<u8> = [],        // its room, if there's a total
+  total: Total?,             // of the lines printed so far, if it's wanted
 
   // When the first pass ended.
   surveyed_at: FileTime = FileTime.from_seconds(0),
@@ -80,6 +83,7 @@ pub fn print_tree(
   format: Format,
   budget: Budget,
   take choices: Choices = Choices {},
+  wants_total: Bool = false,
 ) -> Outcome {
   // The exit code is never 0 if any walk left something out, or a shifted range was named.
   claim if succeeds and result.exit_code == 0 { not has_met_problem() }
@@ -87,7 +91,7 @@ pub fn print_tree(
 
   var listing = Listing {
     format,
-    walker: Walker.new(top, format.order.by, budget.walk, choices),
+    walker: Walker.new(top, format.order.by, budget.walk, choices, measures_room: wants_total),
     survey: Survey.new(budget.sample),
     branches: Branches.new(format.order, budget.summaries, budget.walk.max_levels()),
     printer: Printer.new(format),
@@ -95,13 +99,16 @@ pub fn print_tree(
     problems: Problems.new(),
     progress: Progress.new(),
     seed: Random.bytes(8).load_le64(0),
+    total: if wants_total { Total {} } else { none },
 
     // This comes last, since the runtime may round up to huge pages once it has given out 32 MiB.
-    batch: Batch.new(budget.batch),
+    batch: Batch.new(budget.batch, if wants_total { room.tag_size } else { 0 }),
   }
 
   listing.print_in_passes()
-  listing.check()
+  outcome = listing.check()
+  if listing.total is some(total) { Notes.tell(:total(total)) }
+  outcome
 }
 
 fn Listing.print_in_passes(edit self) {
@@ -208,7 +215,7 @@ fn Listing.walk(edit self, purpose: Purpose) {
     invariant if has_met_problem() or not (old @problems).is_empty() { not @problems.is_empty() }
 
     match step {
-      :entry(rank) => @visit_entry(rank, purpose)
+      :entry(rank, room) => @visit_entry(rank, room, purpose)
       :unchosen => {
         @progress.count_entry(is_chosen: false)
         @branches.add_unchosen()
@@ -227,7 +234,7 @@ fn Listing.walk(edit self, purpose: Purpose) {
   }
 }
 
-fn Listing.visit_entry(edit self, rank: Rank, purpose: Purpose) {
+fn Listing.visit_entry(edit self, rank: Rank, room: Room?, purpose: Purpose) {
   claim @key == @format.order.key_of(rank, @walker.path)
   claim @batch.offered == old @batch.offered + [@key]
     or purpose == :check
@@ -235,16 +242,18 @@ fn Listing.visit_entry(edit self, rank: Rank, purpose: Purpose) {
   claim @key < @batch.window.from or @branches.has_noted(@key)
 
   @format.order.write_key(rank, @walker.path, edit @key)
+  @tag.clear()
+  if room is some(held) { held.add_tag(edit @tag) }
   @progress.count_entry()
   hash = xxh.xxh64(@key, @seed)
   @branches.add_entry(@key, hash, @batch.window)
   match purpose {
     :survey => {
       @survey.add(@key, key => xxh.xxh64(key, @seed))
-      @batch.offer(@key)
+      @batch.offer(@key, @tag)
     }
-    :list => @batch.offer(@key)
-    :catch_up => if not (@batch.window.has(@key) and @is_latecomer()) { @batch.offer(@key) }
+    :list => @batch.offer(@key, @tag)
+    :catch_up => if not (@batch.window.has(@key) and @is_latecomer()) { @batch.offer(@key, @tag) }
     :check => @ledger.add_found(@key, hash)
   }
 }
@@ -289,7 +298,10 @@ fn Listing.print_batch(edit self) {
     key = @batch.keys.key(index)
 
     // allow(slow-guard): comparing each key with the one before is the printer's job.
-    if @printer.print(key) { @ledger.add_listed(key, xxh.xxh64(key, @seed)) }
+    if @printer.print(key) {
+      @ledger.add_listed(key, xxh.xxh64(key, @seed))
+      if edit @total is some(total) { total.add(Room.from_tag(@batch.keys.tag(index))) }
+    }
   }
 
   @printer.flush()

@@ -678,3 +678,79 @@ test "wherever entries arrive, the listing's length is bounded by the tree that 
   expect before.all(row => rows.has(row) or row.1 == folder)
   expect_shifts_cover(rows, in_order(order, rows_on_disk(order)), outcome)
 }
+
+// The total
+
+// With their tags, a batch holds seven keys.
+fn list_with_total(order: Order, wish: Wish = Wish {}) -> Outcome {
+  print_tree("t", Format.new(order, "t"), tiny, wish.choices(), wants_total: true)
+}
+
+fn total_on_disk(rows: [Row]) -> Total {
+  all = rows.map(
+    row => file_details.metadata(system.any_path(row.1), false) else panic("it's gone")
+  )
+  linked = all.filter(found => found.kind != :folder and found.links >= 2)
+  Total {
+    entries: all.size,
+    length: all.sum(found => found.size),
+    on_disk: 512 * all.sum(found => found.blocks),
+    hard_linked: 512 * linked.sum(found => found.blocks),
+  }
+}
+
+test "the total is exactly that of the lines, and changes none of them" (
+  order: Order,
+  seed: u32,
+  wish: Wish,
+) {
+  var rng = random.new(seed)
+  make_tree(edit rng, 40)
+  Fs.write_file("t/x", "x".repeat(rng.below(10_000)))
+  for name in ["y", "z"][..rng.below(3)] { file_details.make_hard_link("t/x", "t/{name}") }
+
+  asked = each(Wish {}, wish)
+  expect list_with_total(order, asked) == :exact
+  rows = in_order(order, rows_on_disk(order, asked))
+  expect printed_rows(order) == rows
+  expect Notes.told.last() == :total(total_on_disk(rows))
+}
+
+// Takes the listed folder away once it's been read to its end, before any line is printed.
+data Remover {}
+
+Remover is FileInfo {
+  fn read_names(self, folder: system.OpenFile, start: Bool) -> FileInfo.read_names {
+    answer = FileInfo.read_names(folder, start)
+    if answer is :ok([]) {
+      move_top_aside("gone") catch e { panic("the fake disk failed: {e}") }
+    }
+
+    answer
+  }
+
+  forward stat, stat_of, id_of, open_parent, read_folder, read_link_in, disk_space, get_attribute
+  forward read_attributes, check_access, has_writer_in, real_path_of, take_cause, forget_causes
+  forward are_new_files_private
+}
+
+test "the total is of the entries as they were read, though they're gone when they're printed" {
+  for number in 0..5 { Fs.write_file("t/{number}", "x".repeat(number * 3000)) }
+  order = Order { by: each(:name, :age, :size), is_reversed: each(false, true) }
+  total = total_on_disk(rows_on_disk(order))
+
+  with FileInfo = Remover {} { expect list_with_total(order) == :shifted }
+  expect printed_lines().size == 5 and Notes.told.last() == :total(total)
+}
+
+test "an entry that's read twice in one pass, at two sizes, is listed and counted once" {
+  Fs.write_file("t/a", "12345")
+  entry = unix.Entry { name: copy "a".bytes, kind: :file }
+  metadata = file_details.metadata("t/a", false) else panic("it was just written")
+  FileInfo.read_names.answer_next(:ok([entry, entry]))
+  FileInfo.read_names.answer_next(:ok([]))
+  FileInfo.stat.answer_next(:ok(unix.Metadata { ..metadata, size: 7 }))
+
+  expect list_with_total(Order { by: :name }) == :exact and printed_lines() == ["t/a"]
+  expect Notes.told.last() is some(:total(total)) and total.entries == 1 and total.length is 5 | 7
+}

@@ -27,6 +27,7 @@ data Options {
   memory: Text?,      // the most memory to use: at least 2M, and 16M unless it's given
   is_raw: Bool,       // end each line with a zero byte, and don't escape paths
   is_quiet: Bool,     // leave out progress, but not changes or problems
+  wants_total: Bool,  // end by saying how much room the listed entries hold
 
   kinds: List<Kind>,            // list only this kind; with two, an entry has to be both
   names: List<cli.AnyText>,     // list only names that match this or another --name, with * and ?
@@ -44,6 +45,7 @@ Options is cli.Cli {
   memory as "-m --memory SIZE",
   is_raw as "-0 --null",
   is_quiet as "-q --quiet",
+  wants_total as "--total",
   kinds as "--type KIND",
   names as "--name PATTERN",
   larger_than as "--larger-than SIZE",
@@ -109,7 +111,13 @@ fn main() -> u8 {
   )
 
   with Notes = notes.StandardError { shows_progress: not options.is_quiet } {
-    outcome = listing.print_tree(top, format, Budget.of(allowance), choices) catch e {
+    outcome = listing.print_tree(
+      top,
+      format,
+      Budget.of(allowance),
+      choices,
+      options.wants_total,
+    ) catch e {
       if e.reason is :closed { return reader_left }
       return io.report(output_lost, "noroom: the listing is incomplete: {e}")
     }

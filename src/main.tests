@@ -191,3 +191,34 @@ test "a bad size or time is refused by its option's name" with scenarios {
     }
   })
 }
+
+// The total
+
+test "the total ends standard error, even if it's quiet or nothing is listed" with scenarios {
+  with_files(store, () => {
+    small = run_command(
+      "shop --type file --larger-than 3 --smaller-than 1K --by size --reverse --total --quiet"
+    )
+    expect small.exit_code == 0 and small.stdout.lines().size == 4
+    expect small.stderr.starts_with("noroom: total: 4 entries, 24 bytes long, ")
+
+    times = "--newer-than 2001-01-01T00:00:00.000000001Z --older-than 9999-01-01"
+    large = run_command("shop --type file --larger-than 1K {times} --null --total")
+    expect large.exit_code == 0 and large.stdout == "shop/keep/deep/big.log\u{0}"
+    expect large.stderr.starts_with("noroom: total: 1 entry, 1,025 bytes long, ")
+
+    expect run_command("shop --older-than 30d --by age --total")
+      == CommandResult { stderr: "noroom: total: 0 entries, 0 bytes long, 0 bytes on disk\n" }
+  })
+}
+
+test "an entry whose size can't be read for the total is named and left out" with scenarios {
+  with_shop(() => {
+    main_host().edit_disk(disk => disk.denied = ["shop/a/x"])
+    expect run_command("shop/a") == CommandResult { stdout: "shop/a/x\n" }
+    refusal = "noroom: can't read shop/a/x: access is denied\n"
+    total = "noroom: total: 0 entries, 0 bytes long, 0 bytes on disk\n"
+    expect run_command("shop/a --total")
+      == CommandResult { exit_code: 3, stderr: "{refusal}{total}" }
+  })
+}

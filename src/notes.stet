@@ -1,5 +1,6 @@
 // What the program says beside the listing, and how it's worded.
 import ./branches { Change }
+import ./room { Total }
 import ./walker { Problem }
 
 // Paths in a note have already been escaped.
@@ -14,6 +15,7 @@ pub type Note =
   | more_folders_changed(pass: Int, count: Int)
   | left_out(path: Text, Problem)
   | more_left_out
+  | total(Total)
 
 // Where things stand after a pass that isn't the last.
 pub data Estimate { pass: Int, listed: Int, total: Int, passes_left: Int, time_left: Duration }
@@ -55,6 +57,7 @@ fn wording(note: Note) -> Text {
     :left_out(path, :unreadable(reason)) => "can't read {path}: {reason}"
     :left_out(path, :too_deep) => "can't list {path}: it's nested too deeply for this --memory"
     :more_left_out => "more entries are left out, and won't be named"
+    :total(total) => total_wording(total)
   }
 }
 
@@ -82,6 +85,26 @@ fn ShiftedRange.wording(self) -> Text {
 fn change_wording(change: Change) -> Text {
   counts = "had {entries_wording(change.count_before)}, now {change.count_now.with_commas()}"
   "has changed since pass {change.since_pass} ({counts})"
+}
+
+fn total_wording(total: Total) -> Text {
+  sizes = "{bytes_wording(total.length)} long, {bytes_wording(total.on_disk)} on disk"
+  linked = if total.hard_linked > 0 {
+    " ({with_commas(total.hard_linked)} of them hard-linked)"
+  } else {
+    ""
+  }
+
+  "total: {entries_wording(total.entries)}, {sizes}{linked}"
+}
+
+fn bytes_wording(count: i128) -> Text {
+  "{with_commas(count)} {if count == 1 { "byte" } else { "bytes" }}"
+}
+
+fn with_commas(count: i128) -> Text {
+  if Int.of(count) is some(small) { return small.with_commas() }
+  "{with_commas(count / 1000)},{Int(count % 1000).abs().zero_pad(3)}"
 }
 
 fn entries_wording(count: Int) -> Text {

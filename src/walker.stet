@@ -8,14 +8,15 @@ import system { FileTime, FsError, OpenFile }
 import unix
 import ./choices { Choices }
 import ./order { Field, Rank }
+import ./room { Room }
 
 // Each step is about the walker's `path`.
 pub type Step =
-  | entry(Rank)       // It's an entry to list, which may be a folder.
-  | unchosen          // It's an entry not to list. A `:folder` may follow, unless it's excluded.
-  | folder            // It's a folder, or the top, and will be skipped unless `enter` is called.
-  | left              // It's a folder that was entered, and is now done.
-  | problem(Problem)  // It, or some of what's in it, is left out.
+  | entry(Rank, Room?)  // It's an entry to list, which may be a folder.
+  | unchosen            // It's an entry not to list. A `:folder` may follow, unless it's excluded.
+  | folder              // It's a folder, or the top, and will be skipped unless `enter` is called.
+  | left                // It's a folder that was entered, and is now done.
+  | problem(Problem)    // It, or some of what's in it, is left out.
 
 pub type Problem = unreadable(FsError) | too_deep
 
@@ -46,6 +47,7 @@ pub type Walker {
   top_size: Size = 0,  // of its full path
   by: Field,
   choices: Choices,
+  measures_room: Bool,  // whether each `:entry` has its room
   limits: Limits,
   pub readonly path: List<u8>,  // below the top, which is ""
   levels: List<Level>,
@@ -76,12 +78,13 @@ pub fn Walker.new(
   by: Field,
   limits: Limits,
   take choices: Choices = Choices {},
+  measures_room: Bool = false,
 ) -> Walker {
   var path = List<u8>(), levels = List<Level>(), waiting = List<u8>()
   path.reserve_exact(limits.longest_path)
   levels.reserve_exact(limits.max_levels())
   waiting.reserve_exact(limits.waiting)
-  Walker { top, by, choices, limits, path, levels, waiting }
+  Walker { top, by, choices, measures_room, limits, path, levels, waiting }
 }
 
 // Begins a walk, once the one before it has ended. Its first step is the `:folder` of the top.
@@ -231,7 +234,8 @@ fn Walker.examine(edit self, entry: unix.Entry) -> Step? {
   if @choices.excludes(entry.name) { return :unchosen }
 
   is_too_long = @path.size > @limits.longest_path
-  var kind = entry.kind, rank = Rank.unranked, is_chosen = @choices.allows(entry.name, kind)
+  var kind = entry.kind, is_chosen = @choices.allows(entry.name, kind)
+  var rank = Rank.unranked, room: Room? = none
 
   // Names and kinds need no call for each entry, unless the disk doesn't report kinds.
   if (is_chosen and @needs_metadata()) or kind == :unknown {
@@ -240,6 +244,7 @@ fn Walker.examine(edit self, entry: unix.Entry) -> Step? {
         kind = metadata.kind
         rank = rank_of(metadata, @by)
         is_chosen = @choices.chooses(entry.name, metadata)
+        if @measures_room { room = Room.of(metadata) }
       }
       :failed(:missing) => return none
       :failed(reason) => return :problem(if is_too_long { :too_deep } else { :unreadable(reason) })
@@ -255,10 +260,12 @@ fn Walker.examine(edit self, entry: unix.Entry) -> Step? {
     @waiting.extend(entry.name)
   }
 
-  if is_chosen { :entry(rank) } else { :unchosen }
+  if is_chosen { :entry(rank, room) } else { :unchosen }
 }
 
-fn Walker.needs_metadata(self) -> Bool { @by != :name or @choices.needs_metadata() }
+fn Walker.needs_metadata(self) -> Bool {
+  @by != :name or @measures_room or @choices.needs_metadata()
+}
 
 // Of an entry in the folder that's being read.
 fn Walker.stat(self, name: [u8]) -> FileInfo.stat {

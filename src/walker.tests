@@ -29,7 +29,7 @@ fn walk<E>(
   while walker.next() is some(step) {
     path = walker.path.utf8_lossy()
     match step {
-      :entry(_) => seen.push(path)
+      :entry(_, _) => seen.push(path)
       :unchosen => {}
       :folder => if enters(path) and walker.enter() { depth += 1 }
       :left => depth -= 1
