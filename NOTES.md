@@ -3,7 +3,7 @@
 ## Open questions about the spec
 The ticket that added choices leaves these open, so they were decided without the owner.
 - **What if `--type`, a size or an age is given twice?** Each is a choice, so an entry has to meet both, and `--type file --type link` lists nothing. Taking only the last would hand `rm` entries that missed the first.
-- **What if the patterns don't fit in the allowance?** The ticket gives no limit on them, but rule 1 outranks it. They take their room from the batch, and if too little is left, the exit code is 2 and a larger `--memory` is asked for.
+- **What if the patterns don't fit in the allowance?** The ticket gives no limit on them, but rule 1 outranks it. Each choice takes 704 bytes and 8 for each of its own, which makes for more passes, and if too little is left, the exit code is 2 and a larger `--memory` is asked for. About 550 short patterns fit in 2M, 800 in 4M and 15,000 in 16M. The command line has to be read before it can be refused, so one that's far too long (some 2,000 patterns at 2M) passes the allowance on its way to that exit, as a huge environment would.
 - **Is a folder listed if it holds something that's excluded or not chosen?** Yes, if it meets the choices itself. So `rm -r` on the listing would remove more than was listed, where `rm` and `rm -d` wouldn't.
 
 ## Rules that must always hold

@@ -27,7 +27,11 @@ const loose_paths = 64
 // Once the runtime's small allocations pass 1.5 MiB, it takes memory for them a whole huge page at
 // a time. That has been seen with paths of 22 KiB, and there's room for a page from 15 KiB on. It's
 // phased in so that a larger allowance never makes for a smaller batch.
-fn huge_page_room(longest_path: Int) -> Int { ((longest_path - 13 * kib) * 1024).clamp(0, 2 * mib) }
+fn huge_page_room(loose: Int) -> Int { ((loose - loose_paths * 13 * kib) * 16).clamp(0, 2 * mib) }
+
+// What a choice on the command line takes, with the copies that are made to read it. The runtime
+// doesn't give those back. This is measured, and test/allowances.py checks it.
+pub fn choice_memory(value_size: Size) -> Int { 704 + 8 * value_size }
 
 pub data Budget {
   walk: walker.Limits,
@@ -35,6 +39,7 @@ pub data Budget {
   sample: key_list.Memory,
   range_starts: key_list.Memory,
   batch: key_list.Memory,
+  choices: Size = 0,
 }
 
 pub fn Budget.of(allowance: Allowance) -> Budget {
@@ -63,9 +68,32 @@ pub fn Budget.of(allowance: Allowance) -> Budget {
   Budget { ..others, batch: usable - others.total() }
 }
 
+// Makes room for the choices, out of the shares that only bear on speed. Returns none if that would
+// leave a batch too little to get anywhere.
+pub fn Budget.with_choices(self, memory: Size) -> Budget? {
+  // It takes no more in all, and walks the same trees.
+  claim if result is some(shared) {
+    shared.total() == @total() and shared.choices == memory and shared.walk == @walk
+  }
+
+  claim if result is some(shared) {
+    shared.batch >= 4 * (shared.walk.longest_path + order.key_overhead + room.tag_size)
+  }
+
+  before = @summaries + @sample + @batch
+  after = before - (Budget { ..self, choices: memory }.total() - @total())
+  if after <= 0 { return none }
+
+  summaries = @summaries * after / before
+  sample = @sample * after / before
+  batch = after - summaries - sample
+  if batch < 4 * (@walk.longest_path + order.key_overhead + room.tag_size) { return none }
+  Budget { ..self, summaries, sample, batch, choices: memory }
+}
+
 fn Budget.total(self) -> Int {
   walk = @walk.memory() + branches.memory_for_levels(@walk.max_levels())
   ranges = @range_starts + ledger.range_memory
-  loose = loose_paths * @walk.longest_path + huge_page_room(@walk.longest_path)
-  program_memory + loose + walk + @summaries + @sample + ranges + @batch
+  loose = loose_paths * @walk.longest_path + @choices
+  program_memory + loose + huge_page_room(loose) + walk + @summaries + @sample + ranges + @batch
 }

@@ -34,3 +34,28 @@ test "a larger allowance never makes for a smaller batch" {
     expect Budget.of((megabytes + 1) * mib).batch > Budget.of(megabytes * mib).batch
   }
 }
+
+test "without choices, no share changes" (allowance: Allowance) {
+  expect Budget.of(allowance).with_choices(0) == Budget.of(allowance)
+}
+
+test "every part can still be made, up to the most choices that fit" {
+  (allowance, at_least) =
+    each((min_allowance, 500), (default_allowance, 10_000), (1 << 32, 1 << 20))
+  var fits = at_least * choice_memory(12), too_much = allowance
+  while too_much - fits > 1 {
+    middle = (fits + too_much) / 2
+    if Budget.of(allowance).with_choices(middle) is none {
+      too_much = middle
+    } else {
+      fits = middle
+    }
+  }
+
+  shares = Budget.of(allowance).with_choices(fits) else panic("that many choices have to fit")
+  _ = branches.Branches.new(Order { by: :age }, shares.summaries, 0)
+  var batch = key_list.KeyList.new(shares.batch, room.tag_size)
+  key = List.filled(shares.walk.longest_path + order.key_overhead, u8(1))
+  batch.push(key, List.filled(room.tag_size, u8(0)))
+  expect batch.has_room_for(key)
+}

@@ -5,7 +5,7 @@ import cli
 import io
 import settings
 import system
-import ./budget { Allowance, Budget }
+import ./budget { Allowance, Budget, choice_memory }
 import ./choices { Choices, Kind }
 import ./lines { Format }
 import ./listing
@@ -76,6 +76,14 @@ fn Options.choices(self, now: Moment) -> Choices {
   }
 }
 
+fn Options.choices_memory(self) -> Size {
+  patterns = [@names[..], @excluded[..]]
+  bounds = [@larger_than[..], @smaller_than[..], @older_than[..], @newer_than[..]]
+  @kinds.sum(kind => choice_memory(kind.name.size))
+    + patterns.sum(texts => texts.sum(text => choice_memory(text.text().size)))
+    + bounds.sum(texts => texts.sum(text => choice_memory(text.size)))
+}
+
 fn read_patterns(option: LogLine, texts: [cli.AnyText]) -> List<Pattern> {
   texts.map(text => Pattern.parse(system.raw_name_bytes(text.text()))) catch flaw {
     fail cli.invalid("noroom", "{option} {flaw.message}")
@@ -101,6 +109,8 @@ fn main() -> u8 {
   allowance = options.allowance()
     else return cli.report(cli.invalid("noroom", "--memory has to be a size of at least 2M"))
   choices = options.choices(Clock.now()) catch e { return cli.report(e) }
+  shares = Budget.of(allowance).with_choices(options.choices_memory())
+    else return cli.report(cli.invalid("noroom", "--memory has to be larger to hold these choices"))
   top: Path = options.folder?.path() else "."
   _ = io.Folder.open_to_read(top) catch e { return io.report(cannot_start, "noroom: {e}") }
 
@@ -111,13 +121,7 @@ fn main() -> u8 {
   )
 
   with Notes = notes.StandardError { shows_progress: not options.is_quiet } {
-    outcome = listing.print_tree(
-      top,
-      format,
-      Budget.of(allowance),
-      choices,
-      options.wants_total,
-    ) catch e {
+    outcome = listing.print_tree(top, format, shares, choices, options.wants_total) catch e {
       if e.reason is :closed { return reader_left }
       return io.report(output_lost, "noroom: the listing is incomplete: {e}")
     }

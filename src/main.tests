@@ -222,3 +222,13 @@ test "an entry whose size can't be read for the total is named and left out" wit
       == CommandResult { exit_code: 3, stderr: "{refusal}{total}" }
   })
 }
+
+test "choices that don't fit in the allowance are refused, and a larger one takes them"
+    with scenarios {
+  with_shop(() => {
+    many = each("--exclude y ", "--type file ", "--larger-than 0 ").repeat(1000)
+    refused = run_command("shop/a -m 2M {many}")
+    expect refused.exit_code == 2 and refused.stdout == "" and refused.stderr.contains("--memory")
+    expect_listing("shop/a {many}", ["shop/a/x"])
+  })
+}

@@ -6,7 +6,7 @@ the real peak, this estimates the peak if the program touched all the memory tha
 """
 import os
 import subprocess
-from common import become_large, make_chain, make_file, watch
+from common import PROGRAM, become_large, make_chain, make_file, watch
 
 FILES = 2200  # A batch has room for fewer than this many of the longest paths.
 
@@ -47,11 +47,40 @@ def expect_all_fit(options, never_touched):
         assert max(resident, at_worst) <= min(memory_mb, 4096) * 1024
 
 
+def patterns(count, size):
+    return [word for number in range(count) for word in ["--exclude", f"{number}".ljust(size, "z")]]
+
+
+def most_patterns(memory_mb, size):
+    """Returns as many patterns of this size as the allowance takes, or as a command line can hold."""
+    fits, too_many = 0, 1_500_000 // (size + 30)
+    while too_many - fits > 1:
+        count = (fits + too_many) // 2
+        command = [PROGRAM, "empty", "--memory", f"{memory_mb}M", *patterns(count, size)]
+        done = subprocess.run(command, capture_output=True)
+        assert done.returncode == 0 or (done.returncode == 2 and b"--memory" in done.stderr)
+        fits, too_many = (count, too_many) if done.returncode == 0 else (fits, count)
+    return patterns(fits, size)
+
+
+def expect_choices_fit():
+    """Nearly all the room goes to patterns, or half of it does, and the batch's keys have tags."""
+    os.mkdir("empty")
+    for memory_mb, size in [(2, 1), (2, 20_000), (4, 130), (8, 17), (16, 1100)]:
+        most = most_patterns(memory_mb, size)
+        for tenths in [5, 9]:
+            options = ["--total", *most[:len(most) // 2 * tenths // 10 * 2]]
+            resident, _ = measure(memory_mb, longest_path(memory_mb), options)
+            print(f"{memory_mb}M with {len(options) // 2} patterns of {size} peaked at {resident} KB")
+            assert resident <= memory_mb * 1024
+
+
 try:
     # Some address space is never touched, such as most of the stack's. It's the same at any allowance.
     resident, reserved = measure(2, longest_path(2), [])
     expect_all_fit([], reserved - resident)
     become_large()
     expect_all_fit(["--by", "age", "--reverse"], reserved - resident)
+    expect_choices_fit()
 finally:
     subprocess.run(["rm", "-rf", "long"])  # Not every way of cleaning up goes this deep.
