@@ -7,11 +7,11 @@ import time
 PROGRAM = os.environ["PROGRAM"]
 
 
-def run(top, by, memory_mb, reverse=False, raw=True, wrapper=()):
+def run(top, by, memory_mb, reverse=False, raw=True, wrapper=(), more=()):
     """Returns the exit code, lines and notes, after checking the peak of resident memory."""
     options = ["--by", by, "--memory", f"{memory_mb}M"] + ["-r"] * reverse + ["-0"] * raw
     # A child starts with its parent's peak, so Python is too large to be the parent.
-    command = [*wrapper, "/usr/bin/time", "-qf", "%M", PROGRAM, top, *options]
+    command = [*wrapper, "/usr/bin/time", "-qf", "%M", PROGRAM, top, *options, *more]
     done = subprocess.run(command, capture_output=True)
     *notes, peak_kb = done.stderr.decode().splitlines()
     print(top, *options, f"peaked at {peak_kb} KB")

@@ -23,9 +23,9 @@ for number in range(5000):
 everything = entries("shop")
 
 
-def expect_listing(by, reverse, hidden, named):
+def expect_listing(by, reverse, hidden, named, more=()):
     """The paths that start with one of `hidden` are left out, and each of `named` is told once."""
-    code, lines, notes = run("shop", by, 2, reverse, wrapper=wrapper)
+    code, lines, notes = run("shop", by, 2, reverse, wrapper=wrapper, more=more)
     visible = [entry for entry in everything if not entry[0].decode().startswith(hidden)]
     assert code == 3, notes
     assert lines == full_sort(visible, by, reverse)
@@ -51,6 +51,15 @@ try:
         for by in ["age", "size"]:
             named = [*unreadable, "shop/read-only/sub", "shop/read-only/file"]
             expect_listing(by, reverse, (*in_unreadable, "shop/read-only/"), named)
+
+        # So it gives none if a choice needs them.
+        expect_listing("name", reverse, (*in_unreadable, "shop/read-only/"), named, ["--older-than", "0s"])
+
+    # An unreadable folder only goes unmentioned if it's excluded, and not if it's merely unchosen.
+    excluded = ["--exclude", "locked", "--exclude", "*-only"]
+    assert run("shop", "size", 2, wrapper=wrapper, more=[*excluded, "--name", "file"]) == (0, [], [])
+    code, lines, notes = run("shop", "name", 2, wrapper=wrapper, more=["--name", "none", "--total"])
+    assert (code, lines, len(notes)) == (3, [], 4) and "total: 0 entries" in notes[-1], notes
 
     for top in MODES:
         assert run(top, "name", 2, wrapper=wrapper) == (2, [], [f'noroom: "{top}": access is denied'])
