@@ -21,6 +21,7 @@ pub type Batch {
   pub readonly window: Window,
   pub readonly keys: KeyList,
   pub readonly offered: ProofOnly<List<List<u8>>> = proof_only([]),  // since `start`
+  offered_with_tags: ProofOnly<List<List<u8>>> = proof_only([]),
 }
   claim every key in @offered { key.size <= Size.max_items() }
 
@@ -28,6 +29,9 @@ pub type Batch {
   claim every key: [u8] {
     @keys.items().has(key) == (@offered.has(key) and @window.includes(key))
   }
+
+  // Each key still has a tag that it was offered with.
+  claim every item in @keys.tagged_items() { @offered_with_tags.has(item) }
 
 pub spec fn Batch.has_missed(self, key: [u8]) -> Bool {
   @window.includes(key) and not @offered.has(key)
@@ -48,6 +52,7 @@ pub fn Batch.start(edit self, take window: Window) {
 
   @window = window
   @offered = proof_only([])
+  @offered_with_tags = proof_only([])
   @keys.clear()
 }
 
@@ -64,6 +69,7 @@ pub fn Batch.offer(edit self, key: [u8], tag: [u8] = []) {
   }
 
   @offered = proof_only(@offered + [key])
+  @offered_with_tags = proof_only(@offered_with_tags + [key + tag])
 }
 
 // Leaves about the last eighth of the keys for a later pass. It drops at least one, and if they're

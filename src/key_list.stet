@@ -12,7 +12,7 @@ pub type Memory = Int where 0 <= it <= max_memory
 
 const slot_size = 8
 
-data Slot { at: u32, size: u32 }  // of a key and its tag
+data Slot { at: u32, size: u32 }  // of a key, which its tag follows
 
 pub type KeyList {
   bytes: List<u8>,
@@ -24,31 +24,34 @@ pub type KeyList {
   // A list never outgrows the room that it reserved.
   claim @bytes.size <= @byte_room and @slots.size <= @key_room
 
-  // Each key has bytes of its own.
-  claim every slot in @slots {
-    slot.at + slot.size <= @bytes.size and slot.size >= @tag_size
-  }
-  claim are_all_apart(@slots)
+  // Each key and its tag have bytes of their own.
+  claim every slot in @slots { slot.end(@tag_size) <= @bytes.size }
+  claim are_all_apart(@slots, @tag_size)
 
-spec fn are_all_apart(slots: [Slot]) -> Bool {
+spec fn Slot.end(self, tag_size: u8) -> Int { Int(@at) + @size + tag_size }
+
+spec fn are_all_apart(slots: [Slot], tag_size: u8) -> Bool {
   every i in 0..slots.size, j in 0..slots.size {
-    if i != j { are_apart(slots[i], slots[j]) }
+    if i != j {
+      slots[i].end(tag_size) <= slots[j].at or slots[j].end(tag_size) <= slots[i].at
+    }
   }
 }
-
-spec fn are_apart(a: Slot, b: Slot) -> Bool { a.at + a.size <= b.at or b.at + b.size <= a.at }
 
 // The keys, as a plain list.
 pub spec fn KeyList.items(self) -> [[u8]] {
   claim every key in result { key.size <= max_memory }
 
-  @slots.map(slot => untagged(bytes_of(@bytes, slot), @tag_size))
+  @slots.map(slot => bytes_of(@bytes, slot, 0))
 }
 
-spec fn untagged(bytes: [u8], tag_size: u8) -> [u8] { bytes[..max(bytes.size - tag_size, 0)] }
+// The same, each followed by its tag.
+pub spec fn KeyList.tagged_items(self) -> [[u8]] {
+  @slots.map(slot => bytes_of(@bytes, slot, @tag_size))
+}
 
-spec fn bytes_of(bytes: [u8], slot: Slot) -> [u8] {
-  if slot.at + slot.size <= bytes.size { bytes[slot.at..slot.at + slot.size] } else { [] }
+spec fn bytes_of(bytes: [u8], slot: Slot, tag_size: u8) -> [u8] {
+  if slot.end(tag_size) <= bytes.size { bytes[slot.at..slot.end(tag_size)] } else { [] }
 }
 
 // The memory is split between bytes and slots to suit keys of 32 bytes. The split is fixed because
@@ -75,17 +78,18 @@ pub fn KeyList.count(self) -> Size {
 pub fn KeyList.key(self, index: Int) -> [u8] {
   claim 0 <= index < @items().size and result == @items()[index]
 
-  key_in(@bytes, @slots[index], @tag_size)
+  key_in(@bytes, @slots[index])
 }
 
 pub fn KeyList.tag(self, index: Int) -> [u8] {
+  claim 0 <= index < @items().size and @items()[index] + result == @tagged_items()[index]
+  claim result.size == @tag_size
+
   end = Int(@slots[index].at) + @slots[index].size
-  @bytes[end - @tag_size..end]
+  @bytes[end..end + @tag_size]
 }
 
-inline fn key_in(bytes: [u8], slot: Slot, tag_size: u8) -> [u8] {
-  bytes[slot.at..Int(slot.at) + slot.size - tag_size]
-}
+inline fn key_in(bytes: [u8], slot: Slot) -> [u8] { bytes[slot.at..Int(slot.at) + slot.size] }
 
 pub fn KeyList.has_room_for(self, key: [u8]) -> Bool {
   @slots.size < @key_room and @bytes.size + key.size + @tag_size <= @byte_room
@@ -94,8 +98,9 @@ pub fn KeyList.has_room_for(self, key: [u8]) -> Bool {
 pub fn KeyList.push(edit self, key: [u8], tag: [u8] = []) {
   require @has_room_for(key), tag.size == @tag_size
   claim @items() == (old self).items() + [key]
+  claim @tagged_items() == (old self).tagged_items() + [key + tag]
 
-  @slots.push(Slot { at: u32(@bytes.size), size: u32(key.size + tag.size) })
+  @slots.push(Slot { at: u32(@bytes.size), size: u32(key.size) })
   @bytes.extend(key)
   @bytes.extend(tag)
 }
@@ -112,6 +117,7 @@ pub fn KeyList.clear(edit self) {
 pub fn KeyList.retain(edit self, keep: fn(Int, [u8]) -> Bool) {
   require @slots.is_sorted_by(slot => slot.at)
   claim @items() == those_kept((old self).items(), (old self).items().size, keep)
+  claim every item in @tagged_items() { (old self).tagged_items().has(item) }
 
   spec before = self
   prove every i in 0..@slots.size, j in i..@slots.size { @slots[i].at <= @slots[j].at }
@@ -120,21 +126,29 @@ pub fn KeyList.retain(edit self, keep: fn(Int, [u8]) -> Bool) {
     invariant 0 <= kept <= index and 0 <= end <= @bytes.size
     invariant @slots.size == before.slots.size and @bytes.size == before.bytes.size
     invariant every i in index..@slots.size { @slots[i] == before.slots[i] }
-    invariant every i in index..@slots.size { @slots[i].size == 0 or end <= @slots[i].at }
+    invariant every i in index..@slots.size {
+      @slots[i].end(@tag_size) == @slots[i].at or end <= @slots[i].at
+    }
+
     invariant every i in end..@bytes.size { @bytes[i] == before.bytes[i] }
-    invariant every i in 0..kept { @slots[i].at + @slots[i].size <= end }
-    invariant every i in 0..kept, j in 0..i { @slots[j].at + @slots[j].size <= @slots[i].at }
+    invariant every i in 0..kept { @slots[i].end(@tag_size) <= end }
+    invariant every i in 0..kept, j in 0..i { @slots[j].end(@tag_size) <= @slots[i].at }
     invariant kept == those_kept(before.items(), index, keep).size
     invariant every i in 0..kept {
-      untagged(bytes_of(@bytes, @slots[i]), @tag_size) == those_kept(before.items(), index, keep)[i]
+      bytes_of(@bytes, @slots[i], 0) == those_kept(before.items(), index, keep)[i]
+    }
+
+    invariant every i in 0..kept {
+      before.tagged_items().has(bytes_of(@bytes, @slots[i], @tag_size))
     }
 
     slot = @slots[index]
-    if not keep(index, key_in(@bytes, slot, @tag_size)) { continue }
-    @bytes.copy_items(slot.at, end, slot.size)
+    if not keep(index, key_in(@bytes, slot)) { continue }
+    size = Int(slot.size) + @tag_size
+    @bytes.copy_items(slot.at, end, size)
     @slots[kept] = Slot { at: u32(end), size: slot.size }
     kept += 1
-    end += slot.size
+    end += size
   }
 
   @slots.truncate(kept)
@@ -158,21 +172,21 @@ pub spec fn those_kept(keys: [[u8]], count: Int, keep: fn(Int, [u8]) -> Bool) ->
 // The standard sort is stable, and would allocate a second list of slots.
 pub fn KeyList.sort(edit self) {
   claim is_permutation(@items(), (old self).items())
+  claim is_permutation(@tagged_items(), (old self).tagged_items())
 
-  sorted.sort_unstable(edit @slots, (a, b) => is_before(@bytes, a, b, @tag_size))
+  sorted.sort_unstable(edit @slots, (a, b) => is_before(@bytes, a, b))
 }
 
 // KeyList's claim puts every slot in range, but the sort's own proof needs this never to panic.
-fn is_before(bytes: [u8], a: Slot, b: Slot, tag_size: u8) -> Bool {
+fn is_before(bytes: [u8], a: Slot, b: Slot) -> Bool {
   claim never panics
 
   Int(a.at) + a.size <= bytes.size
     and Int(b.at) + b.size <= bytes.size
-    and min(a.size, b.size) >= tag_size
-    and key_in(bytes, a, tag_size) < key_in(bytes, b, tag_size)
+    and key_in(bytes, a) < key_in(bytes, b)
 }
 
 // Returns how many keys of a sorted list are at or before `key`.
 pub fn KeyList.count_through(self, key: [u8]) -> Size {
-  @slots.partition_point(slot => key_in(@bytes, slot, @tag_size) <= key)
+  @slots.partition_point(slot => key_in(@bytes, slot) <= key)
 }

@@ -20,6 +20,8 @@ pub fn Room.of(metadata: unix.Metadata) -> Room {
 }
 
 pub fn Room.add_tag(self, edit out: List<u8>) {
+  claim out.size == old out.size + tag_size and Room.from_tag(out[old out.size..]) == self
+
   out.put_be64(u64.wrap(@length))
   out.put_be64(u64.wrap(@blocks))
   out.push(if @is_hard_linked { 1 } else { 0 })
@@ -40,6 +42,11 @@ pub fn Room.from_tag(tag: [u8]) -> Room {
 pub data Total { entries: Int = 0, length: i128 = 0, on_disk: i128 = 0, hard_linked: i128 = 0 }
 
 pub fn Total.add(edit self, room: Room) {
+  // Nothing is rounded or wrapped.
+  claim @entries == old @entries + 1 and @length == old @length + room.length
+  claim @on_disk == old @on_disk + 512 * room.blocks
+  claim @hard_linked == old @hard_linked + if room.is_hard_linked { 512 * room.blocks } else { 0 }
+
   on_disk = i128(room.blocks) * block_size
   @entries += 1
   @length += room.length
