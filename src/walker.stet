@@ -228,8 +228,24 @@ fn Walker.read_more(edit self) -> Step? {
   }
 }
 
+// If only its kind was read, an entry might have any size and age.
+spec fn agrees_with_reads(found: unix.Metadata, entry: unix.Entry) -> Bool {
+  Walker.stat returned :ok(found) or (Walker.stat never called and found.kind == entry.kind)
+}
+
 // Returns none if the entry has been removed since its name was read.
 fn Walker.examine(edit self, entry: unix.Entry) -> Step? {
+  // An excluded entry isn't listed, and doesn't wait to be entered.
+  claim if @choices.bar(entry.name) { result == :unchosen and @waiting == old @waiting }
+
+  // Any other is listed only if it met every choice as it was read, and passed over only if not.
+  claim every found: unix.Metadata {
+    if result is some(:entry(_, _) | :unchosen) and agrees_with_reads(found, entry) {
+      (result != :unchosen)
+        == (not @choices.bar(entry.name) and @choices.are_met_by(entry.name, found))
+    }
+  }
+
   add_name(edit @path, entry.name)
   if @choices.excludes(entry.name) { return :unchosen }
 
