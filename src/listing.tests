@@ -229,13 +229,20 @@ shared type Meddler {
   changes_left: Int,
   steady: List<Row>,
   may_replace_top: Bool,
+  walks_begun: Int = 0,
   has_changed_during_check: Bool = false,
+}
+
+// A listing of one pass doesn't announce its check. It's then the second walk.
+fn Meddler.is_check_begun(self) -> Bool {
+  Notes.told.any(note => note is :checking(_, _))
+    or (@walks_begun == 2 and not Notes.told.any(note => note is :pass_done(_)))
 }
 
 fn Meddler.meddle(edit self) {
   if @changes_left == 0 or @rng.below(12) > 0 { return }
   @changes_left -= 1
-  if Notes.told.any(note => note is :checking(_, _)) { @has_changed_during_check = true }
+  if @is_check_begun() { @has_changed_during_check = true }
   rows = {
     if @may_replace_top and @rng.below(3) == 0 {
       replace_top_at_random(edit @rng, "old-{@changes_left}")
@@ -263,8 +270,14 @@ Meddler is FileInfo {
     FileInfo.stat(at, follow)
   }
 
+  // The walker asks this as it enters the top, which the first pass and the check always do.
+  fn real_path_of(edit self, file: system.OpenFile) -> FileInfo.real_path_of {
+    @walks_begun += 1
+    FileInfo.real_path_of(file)
+  }
+
   forward stat_of, id_of, open_parent, read_folder, read_link_in, disk_space, get_attribute
-  forward read_attributes, check_access, has_writer_in, real_path_of, take_cause, forget_causes
+  forward read_attributes, check_access, has_writer_in, take_cause, forget_causes
   forward are_new_files_private
 }
 
