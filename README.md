@@ -85,7 +85,7 @@ Here and below, the entries are the chosen ones.
 ### It lists just what was chosen
 **Proved:**
 - Once a pattern has been read, it matches exactly the names that its `*`, `?` and plain bytes allow (src/pattern.stet).
-- When the walk examines an entry and has no problem with it, it hands it on for listing if, and only if, its name isn't excluded and it meets every choice, by the kind, size and time that were read. An excluded folder isn't put among those that wait to be entered (src/choices.stet, src/walker.stet).
+- When the walk examines an entry, and neither finds it gone nor reports a problem with it, it hands it on for listing if, and only if, its name isn't excluded and it meets every choice, by the kind, size and time that were read. An excluded folder isn't put among those that wait to be entered (src/choices.stet, src/walker.stet).
 
 **Only tested:** how patterns, sizes and times are read from the command line; that the walk enters only the folders that wait, so that nothing below an excluded one is reached; that the listing takes only what the walk hands on; and that the unchosen cost no passes and aren't counted or reported. Listings with random choices are compared with a plain filter and sort, on still and changing trees, and test/chosen.py compares them with `find` on a real disk.
 

@@ -235,6 +235,8 @@ spec fn agrees_with_reads(found: unix.Metadata, entry: unix.Entry) -> Bool {
 
 // Returns none if the entry has been removed since its name was read.
 fn Walker.examine(edit self, entry: unix.Entry) -> Step? {
+  claim if result is none { Walker.stat returned :failed(:missing) }
+
   // An excluded entry isn't listed, and doesn't wait to be entered.
   claim if @choices.bar(entry.name) { result == :unchosen and @waiting == old @waiting }
 
