@@ -1,10 +1,8 @@
 # Notes
 
 ## Open questions about the spec
-The ticket that added choices leaves these open, so they were decided without the owner.
-- **What if `--type`, a size or an age is given twice?** Each is a choice, so an entry has to meet both, and `--type file --type link` lists nothing. Taking only the last would hand `rm` entries that missed the first.
-- **What if the patterns don't fit in the allowance?** The ticket gives no limit on them, but rule 1 outranks it. Each choice takes 704 bytes and 8 for each of its own, which makes for more passes, and if too little is left, the exit code is 2 and a larger `--memory` is asked for. About 550 short patterns fit in 2M, 800 in 4M and 15,000 in 16M. The command line has to be read before it can be refused, so one that's far too long (some 2,000 patterns at 2M) passes the allowance on its way to that exit, as a huge environment would.
-- **Is a folder listed if it holds something that's excluded or not chosen?** Yes, if it meets the choices itself. So `rm -r` on the listing would remove more than was listed, where `rm` and `rm -d` wouldn't.
+The ticket that added `--slash` leaves this open, so it was decided without the owner.
+- **Does a folder's slash count in the order?** Yes. The slash ends the path, listings are kept for `comm`, which needs its lines sorted as they're written, and rules 3 and 4 ask the same. So `--slash` gives `a.txt`, `a/`, `a/x`, where a listing without it has `a`, `a.txt`, `a/x`. Ties in age or size go the same way. The entries are the same, but taking the slashes off doesn't always give the other listing's order.
 
 ## Rules that must always hold
 These hold with any choices, for the chosen entries.
@@ -17,6 +15,8 @@ These hold with any choices, for the chosen entries.
 7. The listing ends, even if entries keep arriving faster than it's read.
 8. Nothing is listed that missed a choice when it was read, or that's below an excluded folder. I hand this listing to `rm`.
 9. If the tree holds still, I get exactly the full listing less the unchosen lines, and the total is exactly that of my lines.
+10. With `--slash`, every folder's line ends in a slash, and no other line does.
+11. If the tree holds still, I get the same entries, total and exit code with `--slash` as without.
 
 ## Other rules
 - A name is the whole path, compared byte by byte, as `find | LC_ALL=C sort` does. The locale is ignored. Ties in age or size are broken by that path.
@@ -40,6 +40,9 @@ These hold with any choices, for the chosen entries.
 - A listing that takes one pass and under five seconds prints no progress. The estimate of passes to go includes the last pass.
 
 ### Choices and the total
+- If `--type`, a size or an age is given twice, an entry has to meet both, so `--type file --type link` lists nothing.
+- A folder that meets the choices is listed even if it holds something that's excluded or not chosen.
+- Choices come out of the allowance. Each takes 704 bytes and 8 for each of its own, which makes for more passes, and if too little is left, the exit code is 2 and a larger `--memory` is asked for. About 550 short patterns fit in 2M, 800 in 4M and 15,000 in 16M. The command line has to be read before it can be refused, so one that's far too long (some 2,000 patterns at 2M) passes the allowance on its way to that exit, as a huge environment would.
 - Progress, notes of change and the last check count only chosen entries. An entry that starts or stops being chosen is a change, and no other change among the unchosen is. A long pass still speaks every five seconds, even if it has found nothing.
 - The unchosen cost no passes: if the chosen entries fit in one batch, there's one pass and the check.
 - An entry that's ruled out by its name or kind has no need of an age or size, so it's no problem if they can't be read. Nor is it if an unchosen entry's path is too long, unless it's a folder. A folder that isn't excluded has to be read.
@@ -47,3 +50,8 @@ These hold with any choices, for the chosen entries.
 - A SIZE is a whole number of bytes, so `1.1K` is 1,126.
 - A WHEN's number may be of any size, and a day is 24 hours. A time's fraction has one to nine digits. A time with an offset, a space or small letters is refused.
 - An entry that's listed twice counts twice in the total. Asking for the total doesn't make a listing by name notice a change of size.
+
+### Slashes
+- A folder's slash doesn't count toward the longest path.
+- With `--slash`, a folder that's replaced by something else of the same name, or the other way around, is a change even in a listing by name. Both may be listed, as `a` and `a/`.
+- The ends of a shifted range have their slashes, ahead of any size or time, as in `shop/cache/ (4096)`. They're still escaped with `--null`, as every note is.
