@@ -10,7 +10,7 @@ import ./choices { Choices }
 import ./order { Field, Rank }
 import ./room { Room }
 
-// Each step is about the walker's `path`.
+// Each step is about the walker's `path`. Only that of an `:entry` can end in a slash.
 pub type Step =
   | entry(Rank, Room?)  // It's an entry to list, which may be a folder.
   | unchosen            // It's an entry not to list. A `:folder` may follow, unless it's excluded.
@@ -48,6 +48,7 @@ pub type Walker {
   by: Field,
   choices: Choices,
   measures_room: Bool,  // whether each `:entry` has its room
+  marks_folders: Bool,  // whether the path of an `:entry` that's a folder ends in a slash
   limits: Limits,
   pub readonly path: List<u8>,  // below the top, which is ""
   levels: List<Level>,
@@ -79,12 +80,13 @@ pub fn Walker.new(
   limits: Limits,
   take choices: Choices = Choices {},
   measures_room: Bool = false,
+  marks_folders: Bool = false,
 ) -> Walker {
   var path = List<u8>(), levels = List<Level>(), waiting = List<u8>()
   path.reserve_exact(limits.longest_path)
   levels.reserve_exact(limits.max_levels())
   waiting.reserve_exact(limits.waiting)
-  Walker { top, by, choices, measures_room, limits, path, levels, waiting }
+  Walker { top, by, choices, measures_room, marks_folders, limits, path, levels, waiting }
 }
 
 // Begins a walk, once the one before it has ended. Its first step is the `:folder` of the top.
@@ -121,8 +123,9 @@ pub fn Walker.next(edit self) -> Step? {
 
 // When the entry of the latest step was made or last changed. Unlike its age, this can't be set.
 pub fn Walker.changed_at(self) -> FileTime? {
-  (_, last) = @path.cut_last('/')
-  :ok(metadata) = @stat(last else @path) else return none
+  unmarked = @path.strip_suffix("/") else @path[..]
+  (_, last) = unmarked.cut_last('/')
+  :ok(metadata) = @stat(last else unmarked) else return none
   metadata.changed
 }
 
@@ -278,7 +281,11 @@ fn Walker.examine(edit self, entry: unix.Entry) -> Step? {
     @waiting.extend(entry.name)
   }
 
-  if is_chosen { :entry(rank, room) } else { :unchosen }
+  if not is_chosen { return :unchosen }
+
+  // The slash comes last, so that it can't bear on what's chosen or what's too long.
+  if @marks_folders and kind == :folder { @path.push('/') }
+  :entry(rank, room)
 }
 
 fn Walker.needs_metadata(self) -> Bool {

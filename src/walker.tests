@@ -22,8 +22,9 @@ fn walk<E>(
   limits: Limits,
   enters: fn(Str) -> Bool fails E | io.Error,
   choices: Choices = Choices {},
+  marks_folders: Bool = false,
 ) -> List<Text> {
-  var walker = Walker.new("top", by, limits, choices)
+  var walker = Walker.new("top", by, limits, choices, marks_folders: marks_folders)
   var seen = List<Text>(), depth = 0
   walker.start()
   while walker.next() is some(step) {
@@ -242,4 +243,58 @@ test "an entry is only examined if a choice needs that" {
   expect chosen(Choices { ..named("a"), kinds: [:file] }) == ["a"]
   expect FileInfo.stat never called
   expect chosen(Choices { ..named("a"), larger_than: [0] }) == ["a: unreadable(access is denied)"]
+}
+
+// Slashes
+
+fn marked(by: Field = :name, limits: Limits = roomy) -> List<Text> {
+  walk(by, limits, _ => true, marks_folders: true)
+}
+
+test "each folder's entry is marked, even if it's empty, and no other is" {
+  io.make_folders("top/empty")
+  file_details.make_symlink("b", "top/link")
+  file_details.make_pipe("top/pipe", 0o600)
+  expect marked(each(Field.all)) == ["a", "b/", "b/c", "b/d/", "b/d/e", "empty/", "link", "pipe"]
+}
+
+test "a folder that can't be read is marked, but its problem isn't" {
+  file_details.chmod("top/b/d", 0)
+  expect marked(each(Field.all)) == ["a", "b/", "b/c", "b/d/", "b/d: unreadable(access is denied)"]
+}
+
+test "marks need no call for each entry" {
+  expect marked().size == 5
+  expect FileInfo.stat never called
+}
+
+test "a mark doesn't count toward a limit" {
+  expect marked(limits: Limits { ..roomy, longest_path: 3 })
+    == ["a", "b/", "b/c", "b/d/", "b/d/e: too_deep"]
+  expect marked(limits: Limits { ..roomy, waiting: 2 }) == marked()
+}
+
+test "an entry is marked by the kind that it turns out to be" {
+  (by, kind) = each((Field.name, system.FileKind.unknown), (:size, :file), (:size, :folder))
+  FileInfo.read_names.answer_next(:ok(["a", "b"].map(name => unix.Entry {
+    name: copy name.bytes,
+    kind,
+  })))
+
+  FileInfo.read_names.answer_next(:ok([]))
+  expect walk(by, roomy, path => path == "", marks_folders: true) == ["a", "b/"]
+}
+
+test "a marked folder's time of change is its own" {
+  var walker = Walker.new("top", :name, roomy, marks_folders: true)
+  walker.start()
+  while walker.next() is some(step) {
+    if step is :folder { expect walker.enter() }
+    if step is :entry(_, _) {
+      path = system.any_path("top/{walker.path.utf8_lossy()}")
+      file_details.chmod(path, 0o700)  // Now no other entry has its time.
+      metadata = file_details.metadata(path, false) else panic("it was just changed")
+      expect walker.changed_at() == metadata.changed
+    }
+  }
 }
