@@ -77,13 +77,15 @@ spec fn Listing.has_surveyed(self, keys: [List<u8>]) -> Bool {
 
 spec fn has_met_problem() -> Bool { Walker.next returned some(:problem(_)) }
 
-// Fails only if the output is lost.
+// With `marks_folders`, a folder's slash is part of its key, so that the lines are in order as
+// they're written. Fails only if the output is lost.
 pub fn print_tree(
   take top: Path,
   format: Format,
   budget: Budget,
   take choices: Choices = Choices {},
   wants_total: Bool = false,
+  marks_folders: Bool = false,
 ) -> Outcome {
   // The exit code is never 0 if any walk left something out, or a shifted range was named.
   claim if succeeds and result.exit_code == 0 { not has_met_problem() }
@@ -91,7 +93,14 @@ pub fn print_tree(
 
   var listing = Listing {
     format,
-    walker: Walker.new(top, format.order.by, budget.walk, choices, measures_room: wants_total),
+    walker: Walker.new(
+      top,
+      format.order.by,
+      budget.walk,
+      choices,
+      measures_room: wants_total,
+      marks_folders: marks_folders,
+    ),
     survey: Survey.new(budget.sample),
     branches: Branches.new(format.order, budget.summaries, budget.walk.max_levels()),
     printer: Printer.new(format),

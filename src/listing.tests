@@ -35,7 +35,7 @@ const tiny = Budget {
 }
 
 fn list(order: Order, budget: Budget = tiny, wish: Wish = Wish {}) -> Outcome {
-  print_tree("t", Format.new(order, "t"), budget, wish.choices())
+  print_tree("t", Format.new(order, "t"), budget, wish.choices(), marks_folders: wish.has_slashes)
 }
 
 fn printed_lines() -> List<Text> { Stdout.out.utf8_lossy().lines().map(line => copy line) }
@@ -45,13 +45,14 @@ fn printed_lines() -> List<Text> { Stdout.out.utf8_lossy().lines().map(line => c
 // Rows compare as the listing should: by size or time, and then by path.
 type Row = (Int, Text)
 
-// Choices that each rule out a part of the random trees.
+// Choices that each rule out a part of the random trees, and whether folders have slashes.
 data Wish {
   kind: Kind? = none,
   wants_names: Bool = false,
   excludes: Bool = false,
   size: Side = :either,  // of one byte
   time: Side = :either,  // of the start of 1970
+  has_slashes: Bool = false,
 }
 
 type Side = either | below | above
@@ -102,7 +103,8 @@ fn rows_on_disk(order: Order, wish: Wish = Wish {}) -> List<Row> {
         :age => metadata.modified.to_nanos() else panic("the tests' times are recent")
       }
 
-      rows.push((rank, "t/{entry.relative_path.utf8_lossy()}"))
+      slash = if wish.has_slashes and metadata.kind == :folder { "/" } else { "" }
+      rows.push((rank, "t/{entry.relative_path.utf8_lossy()}{slash}"))
     }
 
     :enter
@@ -696,7 +698,14 @@ test "wherever entries arrive, the listing's length is bounded by the tree that 
 
 // With their tags, a batch holds seven keys.
 fn list_with_total(order: Order, wish: Wish = Wish {}) -> Outcome {
-  print_tree("t", Format.new(order, "t"), tiny, wish.choices(), wants_total: true)
+  print_tree(
+    "t",
+    Format.new(order, "t"),
+    tiny,
+    wish.choices(),
+    wants_total: true,
+    marks_folders: wish.has_slashes,
+  )
 }
 
 fn total_on_disk(rows: [Row]) -> Total {
@@ -766,4 +775,52 @@ test "an entry that's read twice in one pass, at two sizes, is listed and counte
 
   expect list_with_total(Order { by: :name }) == :exact and printed_lines() == ["t/a"]
   expect Notes.told.last() is some(:total(total)) and total.entries == 1 and total.length is 5 | 7
+}
+
+// Slashes
+
+const slashes = Wish { has_slashes: true }
+
+test "with slashes, a still tree is listed as a full sort of those lines would" (
+  order: Order,
+  seed: u32,
+  files: FileCount,
+) {
+  var rng = random.new(seed)
+  make_tree(edit rng, files)
+  file_details.make_symlink(".", "t/link")
+
+  expect list(order, tiny, slashes) == :exact
+  expect printed_rows(order) == in_order(order, rows_on_disk(order, slashes))
+  expect Notes.told.all(note => note is :pass_done(_) | :checking(_, _) | :nothing_shifted)
+}
+
+// Some of the random trees' paths are over each of these.
+type PathLimit = Int where 0 <= it <= 12
+
+fn problems_and_total(notes: [Note]) -> List<Note> {
+  notes.filter(note => note is :left_out(_, _) | :total(_))
+}
+
+test "slashes change no entry, problem, total or outcome" (
+  order: Order,
+  seed: u32,
+  wish: Wish,
+  longest_path: PathLimit,
+) {
+  var rng = random.new(seed)
+  make_tree(edit rng, 30)
+  locked = "{random_folder(edit rng)}/locked"
+  Fs.write_file("{locked}/secret", "")
+  if rng.below(2) == 0 { file_details.chmod(system.any_path(locked), 0) }
+
+  budget = Budget { ..tiny, walk: walker.Limits { ..tiny.walk, longest_path } }
+  (format, choices) = (Format.new(order, "t"), each(Wish {}, wish).choices())
+  outcome = print_tree("t", format, budget, choices, wants_total: true)
+  (lines, told) = (printed_lines(), Notes.told)
+
+  expect print_tree("t", format, budget, choices, wants_total: true, marks_folders: true) == outcome
+  expect printed_lines()[lines.size..].map(line => copy line.trim_suffix("/")).sorted()
+    == lines.sorted()
+  expect problems_and_total(Notes.told[told.size..]) == problems_and_total(told)
 }

@@ -27,6 +27,7 @@ data Options {
   memory: Text?,      // the most memory to use: at least 2M, and 16M unless it's given
   is_raw: Bool,       // end each line with a zero byte, and don't escape paths
   is_quiet: Bool,     // leave out progress, but not changes or problems
+  has_slashes: Bool,  // end each folder's path with a /, which counts in the order
   wants_total: Bool,  // end by saying how much room the listed entries hold
 
   kinds: List<Kind>,            // list only this kind; with two, an entry has to be both
@@ -45,6 +46,7 @@ Options is cli.Cli {
   memory as "-m --memory SIZE",
   is_raw as "-0 --null",
   is_quiet as "-q --quiet",
+  has_slashes as "--slash",
   wants_total as "--total",
   kinds as "--type KIND",
   names as "--name PATTERN",
@@ -121,7 +123,9 @@ fn main() -> u8 {
   )
 
   with Notes = notes.StandardError { shows_progress: not options.is_quiet } {
-    outcome = listing.print_tree(top, format, shares, choices, options.wants_total) catch e {
+    outcome = listing.print_tree(
+      top, format, shares, choices, options.wants_total, options.has_slashes,
+    ) catch e {
       if e.reason is :closed { return reader_left }
       return io.report(output_lost, "noroom: the listing is incomplete: {e}")
     }

@@ -105,8 +105,8 @@ fn expect_listing(arguments: Str, lines: [Str]) {
   expect run_command(arguments) == CommandResult { stdout: lines.map(line => "{line}\n").join("") }
 }
 
-fn expect_refusal(option: Str, value: Str) {
-  refused = run_command("shop {option} '{value}'")
+fn expect_refusal(option: Str, value: Str, more: Str = "") {
+  refused = run_command("shop {more} {option} '{value}'")
   expect refused.exit_code == 2 and refused.stdout == "" and refused.stderr.contains(option)
 }
 
@@ -230,5 +230,74 @@ test "choices that don't fit in the allowance are refused, and a larger one take
     refused = run_command("shop/a -m 2M {many}")
     expect refused.exit_code == 2 and refused.stdout == "" and refused.stderr.contains("--memory")
     expect_listing("shop/a {many}", ["shop/a/x"])
+  })
+}
+
+// Slashes
+
+const site: List<(Text, Int)> = [
+  ("shop/cache/a.tmp", 5),
+  ("shop/cache/deep/b.tmp", 1),
+  ("shop/index.html", 3),
+  ("shop/keep/logs/old", 7),
+  ("shop/logs/app", 2),
+  ("shop/tmp/logs", 4),
+]
+
+test "--slash ends each folder's path with one slash" with scenarios {
+  with_files(site, () => {
+    expect_listing("shop --slash", [
+      "shop/cache/",
+      "shop/cache/a.tmp",
+      "shop/cache/deep/",
+      "shop/cache/deep/b.tmp",
+      "shop/index.html",
+      "shop/keep/",
+      "shop/keep/logs/",
+      "shop/keep/logs/old",
+      "shop/logs/",
+      "shop/logs/app",
+      "shop/tmp/",
+      "shop/tmp/logs",
+    ])
+    raw = "shop/cache/deep/b.tmp\u{0}shop/cache/deep/\u{0}shop/cache/a.tmp\u{0}"
+    expect run_command("shop/cache/ --slash --reverse --null") == CommandResult { stdout: raw }
+    expect run_command("--help").stdout.contains("--slash")
+  })
+}
+
+test "the slash isn't part of a folder's own name" with scenarios {
+  with_files(site, () => {
+    logs = run_command("shop --slash --name logs --exclude keep --total")
+    expect logs.exit_code == 0 and logs.stdout == "shop/logs/\nshop/tmp/logs\n"
+    expect logs.stderr.starts_with("noroom: total: 2 entries, ")
+
+    expect_listing("shop --slash --type folder --name '????'", [
+      "shop/cache/deep/", "shop/keep/", "shop/keep/logs/", "shop/logs/",
+    ])
+    expect_refusal("--name", "logs/", more: "--slash")
+  })
+}
+
+test "--slash leaves the lines and the total of files as they are" with scenarios {
+  with_files(site, () => {
+    files = run_command("shop --slash --type file --by size --reverse --larger-than 2 --total")
+    expect files.exit_code == 0
+    expect files.stdout
+      == "7\tshop/keep/logs/old\n5\tshop/cache/a.tmp\n4\tshop/tmp/logs\n3\tshop/index.html\n"
+    expect files.stderr.starts_with("noroom: total: 4 entries, 19 bytes long, ")
+  })
+}
+
+test "the slash follows a name that's escaped" with scenarios {
+  with_files([(`t/a\/f`, 0), ("t/b c/é/g", 0), (`t/d\`, 0)], () => {
+    expect_listing("t --slash", [`t/a\\/`, `t/a\\/f`, "t/b c/", "t/b c/é/", "t/b c/é/g", `t/d\\`])
+  })
+}
+
+test "the lines are sorted with their slashes, as comm needs" with scenarios {
+  with_shop(() => {
+    expect_listing("shop --slash", ["shop/a.txt", "shop/a/", "shop/a/x", "shop/b"])
+    expect_listing("shop --slash -r", ["shop/b", "shop/a/x", "shop/a/", "shop/a.txt"])
   })
 }

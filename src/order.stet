@@ -25,7 +25,8 @@ pub data Order { by: Field, is_reversed: Bool = false }
 // What an entry is sorted by, ahead of its path.
 pub type Rank = unranked | modified(FileTime) | size(Int)
 
-// `path` is below the folder that's being listed, as in "a/b".
+// `path` is below the folder that's being listed, as in "a/b". A folder's may end in a slash, which
+// sorts as any other byte does.
 pub data Entry { rank: Rank, path: List<u8> }
 
 // Flipping this bit makes signed numbers compare as unsigned ones.
