@@ -44,3 +44,13 @@ test "an escaped path is safe to print, and reads back" (path: List<u8>) {
   expect not text.char_list().any(char => char.is_unsafe_to_print())
   expect unescaped(text) == concat(["/", path])
 }
+
+test "a folder's slash ends its path, in a line and in a note" {
+  expect line("t/", :size, :size(12), "a/") == "12\tt/a/\n".bytes
+  expect line("t", :name, :unranked, concat([[u8(0xc3)], "/"])) == concat([`t/\xc3/`, "\n"])
+
+  format = Format.new(Order { by: :size, is_reversed: each(false, true) }, "t")
+  var key = List<u8>()
+  format.order.write_key(:size(12), "a/", edit key)
+  expect format.key_text(key) == "t/a/ (12)"
+}

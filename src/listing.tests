@@ -616,6 +616,7 @@ shared type Arrivals {
   folder: Text,
   naming: Naming = :rising,
   is_queue: Bool = false,
+  are_folders: Bool = false,
   count: Int = 0,
 }
 
@@ -633,7 +634,7 @@ fn Arrivals.name_of(self, number: Int) -> Text {
 fn Arrivals.add_batch(edit self) fails io.Error {
   for _ in 0..arrivals_per_pass {
     path = "{@folder}/{@name_of(@count)}"
-    Fs.write_file(path, "x")
+    if @are_folders { Fs.folders[path] = true } else { Fs.write_file(path, "x") }
     modified = FileTime.from_seconds(1)
     file_details.set_times(system.any_path(path), modified, modified)
     if @is_queue and @count >= arrivals_per_pass {
@@ -823,4 +824,55 @@ test "slashes change no entry, problem, total or outcome" (
   expect printed_lines()[lines.size..].map(line => copy line.trim_suffix("/")).sorted()
     == lines.sorted()
   expect problems_and_total(Notes.told[told.size..]) == problems_and_total(told)
+}
+
+test "with slashes, a changing tree never goes backward, loses no steady entry, and is reported" (
+  order: Order,
+  seed: u32,
+  changes: ChangeCount,
+  may_replace_top: Bool,
+) {
+  expect_rules_hold(order, seed, changes, may_replace_top, slashes)
+}
+
+test "a shifted range's ends have their slashes, and a changed folder's name doesn't" {
+  for number in 10..40 { io.make_folders("t/a/{number}") }
+  with Notes = Writer { files: [("t/a/10/new", ""), ("t/a/20-new", "")] } {
+    expect list(Order { by: :name }, Budget { ..tiny, range_starts: 10_000 }, slashes) == :shifted
+  }
+
+  range = ShiftedRange { from: "t/a/10/", until: "t/a/11/", lines_before: 1, listed: 1, found: 2 }
+  expect Notes.told.filter(note => note is :shifted(_)) == [:shifted(range)]
+  expect Notes.told.any(note => note is :folder_changed(_, path, _) and path == "t/a")
+}
+
+// Puts a file in place of the empty folder t/0 once the first pass is over.
+data Replacer {}
+
+Replacer is Notes {
+  fn tell(self, note: Note) {
+    if note is :pass_done(estimate) and estimate.pass == 1 {
+      top = io.Folder.open_to_edit("t") catch e { panic("the fake disk failed: {e}") }
+      _ = FileControl.remove_in(top.handle, "0")
+      Fs.write_file("t/0", "")
+    }
+  }
+}
+
+test "a folder that turns into a file is a change, if its line said that it was a folder" {
+  io.make_folders("t/0")
+  for number in 1..30 { Fs.write_file("t/{number}", "") }
+  (wish, outcome) = each((Wish {}, Outcome.exact), (slashes, Outcome.shifted))
+  with Notes = Replacer {} { expect list(Order { by: :name }, tiny, wish) == outcome }
+}
+
+test "catching up leaves out new folders, and keeps the old ones with their slashes" {
+  for number in 0..20 { Fs.write_file("t/orders/-{number}", "") }
+  io.make_folders("t/orders/old")
+  with Notes = Arrivals { folder: "t/orders", are_folders: true } {
+    expect list(Order { by: :name }, tiny, slashes) == :shifted
+  }
+
+  expect printed_lines().size < 100 and printed_lines().last() == "t/orders/old/"
+  expect Notes.told.count(note => note is :catching_up(_)) == 1
 }
