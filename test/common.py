@@ -48,7 +48,7 @@ def become_large():
     bytearray(b"x") * (512 << 20)
 
 
-def entries(top):
+def entries(top, slash=False):
     """Returns the path, size and time of everything below top, however deep it is."""
     found, folders = [], [(top.encode(), os.open(top, os.O_RDONLY))]
     while folders:
@@ -56,8 +56,9 @@ def entries(top):
         for entry in os.scandir(handle):
             below = path + b"/" + os.fsencode(entry.name)
             stat = entry.stat(follow_symlinks=False)
-            found.append((below, stat.st_size, stat.st_mtime_ns))
-            if entry.is_dir(follow_symlinks=False):
+            is_folder = entry.is_dir(follow_symlinks=False)
+            found.append((below + b"/" * (slash and is_folder), stat.st_size, stat.st_mtime_ns))
+            if is_folder:
                 folders.append((below, os.open(entry.name, os.O_RDONLY, dir_fd=handle)))
         os.close(handle)
     return found

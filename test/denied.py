@@ -20,13 +20,14 @@ for folder in MODES:
 os.makedirs("shop/open")
 for number in range(5000):
     make_file("shop/open/" + str(number).ljust(200, "x"), number % 7)
-everything = entries("shop")
+everything, with_slashes = entries("shop"), entries("shop", slash=True)
 
 
 def expect_listing(by, reverse, hidden, named, more=()):
     """The paths that start with one of `hidden` are left out, and each of `named` is told once."""
     code, lines, notes = run("shop", by, 2, reverse, wrapper=wrapper, more=more)
-    visible = [entry for entry in everything if not entry[0].decode().startswith(hidden)]
+    found = with_slashes if "--slash" in more else everything
+    visible = [entry for entry in found if not entry[0].decode().rstrip("/").startswith(hidden)]
     assert code == 3, notes
     assert lines == full_sort(visible, by, reverse)
     assert any("pass 2: listed" in note for note in notes), notes
@@ -45,12 +46,12 @@ try:
     in_unreadable = tuple(f"{folder}/" for folder in unreadable)
     for reverse in [False, True]:
         # A folder that can't be searched gives its names, but not their ages, sizes or contents.
-        expect_listing(
-            "name", reverse, (*in_unreadable, "shop/read-only/sub/"), [*unreadable, "shop/read-only/sub"]
-        )
-        for by in ["age", "size"]:
-            named = [*unreadable, "shop/read-only/sub", "shop/read-only/file"]
-            expect_listing(by, reverse, (*in_unreadable, "shop/read-only/"), named)
+        for more in [[], ["--slash"]]:
+            named = [*unreadable, "shop/read-only/sub"]
+            expect_listing("name", reverse, (*in_unreadable, "shop/read-only/sub/"), named, more)
+            named.append("shop/read-only/file")
+            for by in ["age", "size"]:
+                expect_listing(by, reverse, (*in_unreadable, "shop/read-only/"), named, more)
 
         # So it gives none if a choice needs them.
         expect_listing("name", reverse, (*in_unreadable, "shop/read-only/"), named, ["--older-than", "0s"])

@@ -13,6 +13,8 @@ ln -s tree link
 for top in tree tree/ link/ "tree/$(printf 'not\377utf8')"; do
   "$PROGRAM" -0 "$top" > out
   find "$top" -mindepth 1 -print0 | sort -z | cmp - out
+  "$PROGRAM" -0 --slash "$top" > out
+  find "$top" -mindepth 1 -type d -printf '%p/\0' -o -print0 | sort -z | cmp - out
 done
 
 "$PROGRAM" tree > out

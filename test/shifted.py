@@ -42,9 +42,10 @@ def change_tree(lines):
     os.rename(moved, f"shop/{random.getrandbits(32)}-moved")
 
 
-def list_with_change(by, reverse, lines_first, change):
+def list_with_change(by, reverse, lines_first, change, slash=False):
     """Calls `change` after reading so many lines. Returns the exit code, lines and notes."""
     command = [PROGRAM, "shop", "--by", by, "--memory", "2M", "--quiet"] + ["-r"] * reverse
+    command += ["--slash"] * slash
     with tempfile.TemporaryFile() as notes:
         with subprocess.Popen(command, stdout=subprocess.PIPE, stderr=notes) as program:
             lines = [program.stdout.readline() for _ in range(lines_first)]
@@ -90,11 +91,11 @@ for name, files in [("large", 2000), ("small", 2)]:
 for by in ["name", "age", "size"]:
     for reverse in [False, True]:
         # The last of these leaves more unread than a pipe and the program's own buffer can hold.
-        for lines_first in [1, 7000, 14_000]:
+        for lines_first, slash in [(1, False), (7000, False), (7000, True), (14_000, False)]:
             before = full_sort(entries("shop"), by, reverse)
-            code, listed, notes = list_with_change(by, reverse, lines_first, lambda: change_tree(before))
+            code, listed, notes = list_with_change(by, reverse, lines_first, lambda: change_tree(before), slash)
             assert code == 1, notes
-            expect_ranges_cover(listed, full_sort(entries("shop"), by, reverse), notes)
+            expect_ranges_cover(listed, full_sort(entries("shop", slash), by, reverse), notes)
 
 
 def point_link_elsewhere():
