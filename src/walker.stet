@@ -236,6 +236,10 @@ spec fn agrees_with_reads(found: unix.Metadata, entry: unix.Entry) -> Bool {
   Walker.stat returned :ok(found) or (Walker.stat never called and found.kind == entry.kind)
 }
 
+spec fn path_in(folder: [u8], name: [u8]) -> [u8] {
+  if folder.size == 0 { name } else { folder + ['/'] + name }
+}
+
 // Returns none if the entry has been removed since its name was read.
 fn Walker.examine(edit self, entry: unix.Entry) -> Step? {
   claim if result is none { Walker.stat returned :failed(:missing) }
@@ -249,6 +253,23 @@ fn Walker.examine(edit self, entry: unix.Entry) -> Step? {
       (result != :unchosen)
         == (not @choices.bar(entry.name) and @choices.are_met_by(entry.name, found))
     }
+  }
+
+  // An entry's path is its folder's and its name, and then one slash just if it's a marked folder.
+  claim every found: unix.Metadata {
+    if result is some(:entry(_, _)) and agrees_with_reads(found, entry) {
+      plain = path_in(old @path, entry.name)
+      @path == if old @marks_folders and found.kind == :folder { plain + ['/'] } else { plain }
+    }
+  }
+
+  // What isn't listed gets no slash, so a problem is named as it would be without marks.
+  claim if result is not some(:entry(_, _)) { @path == path_in(old @path, entry.name) }
+
+  // An entry is only too deep if its path is too long without a slash, or its name can't wait.
+  claim if result == :problem(:too_deep) {
+    path_in(old @path, entry.name).size > @limits.longest_path
+      or old @waiting.size + 1 + entry.name.size > @limits.waiting
   }
 
   add_name(edit @path, entry.name)
