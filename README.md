@@ -7,6 +7,7 @@ Lists everything below a folder by name, age or size, in a fixed amount of memor
     ./noroom shop > listing                   # by name, as `find shop -mindepth 1 | LC_ALL=C sort`
     ./noroom shop --by size --reverse | head  # the largest
     ./noroom shop --by age --memory 4M        # oldest first, in 4 MiB
+    ./noroom shop --slash                     # with a / after each folder
     ./noroom shop --null --quiet | xargs -0 ls -d
     ./noroom shop --type file --larger-than 100M --older-than 30d --exclude keep --total
 
@@ -25,6 +26,18 @@ Progress and changes go to standard error:
 | 2 | An option is wrong, the choices don't fit in the allowance, or the folder can't be opened. |
 | 3 | Something couldn't be read, and is left out. |
 | 4 | The output couldn't be written. It's 141 if the reader went away. |
+
+## Showing which lines are folders
+With `--slash`, a folder's path ends in one `/`, even if it's empty or can't be read. No other path does, not even that of a link to a folder.
+
+    shop/cache.old
+    shop/cache/
+    shop/cache/a.tmp
+    shop/index.html
+
+The slash counts in the order, and in ties of age or size, so `shop/cache/` comes after `shop/cache.old`, though `shop/cache` comes before it. That keeps a listing by name sorted for `LC_ALL=C comm`. Compare it with another that has slashes, and if any name needs an escape, use `--null` and `comm -z`.
+
+The entries, the total and the exit code on a still tree are the same as without it. Patterns match a folder's name without its slash. The ends of a shifted range have their slashes, and other notes don't.
 
 ## Choosing entries
 An entry is listed only if it meets every choice. A link is judged as itself, and a folder that isn't chosen is still entered.
@@ -88,6 +101,11 @@ Here and below, the entries are the chosen ones.
 - When the walk examines an entry, and neither finds it gone nor reports a problem with it, it hands it on for listing if, and only if, its name isn't excluded and it meets every choice, by the kind, size and time that were read. An excluded folder isn't put among those that wait to be entered (src/choices.stet, src/walker.stet).
 
 **Only tested:** how patterns, sizes and times are read from the command line; that the walk enters only the folders that wait, so that nothing below an excluded one is reached; that the listing takes only what the walk hands on; and that the unchosen cost no passes and aren't counted or reported. Listings with random choices are compared with a plain filter and sort, on still and changing trees, and test/chosen.py compares them with `find` on a real disk.
+
+### Only folders get a slash
+**Proved:** when the walk hands on an entry, its path is its folder's path and its name, and then one slash if, and only if, slashes were asked for and it was read as a folder. What the walk examines and doesn't hand on gets none, and the slash never makes an entry too deep (src/walker.stet). What's proved of keys and of choices holds with slashes too.
+
+**Only tested:** that the option reaches the walk; that the walk takes a slash off again before its next step; that the slash ends the line as it's written, and the ends of a range in a note; and that whole runs have the same entries, total and exit code with it as without. test/slashes.py checks that on a real disk, and gives the listings to `comm`.
 
 ### The total is that of the lines
 **Proved:** an entry's length, blocks and mark for hard links are read back from the batch's form just as they were written; each key in a batch keeps what it was offered with, through narrowing and sorting; and adding an entry to the total rounds and wraps nothing (src/room.stet, src/batch.stet, src/key_list.stet).
