@@ -81,51 +81,60 @@ Less memory means more passes. These times are for two million files, with the k
 Entries that aren't chosen cost no passes. Finding and totaling 1,673 large files among two million takes one pass and the check, and 6 s.
 
 ## What's proved, and what isn't
+Below, the entries are the chosen ones. A *window* is the stretch of the order that one pass lists, a *batch* holds that pass's entries, and a *key* is the bytes that an entry is sorted by.
+
+The proofs cover single steps, and not a whole run. For every rule, these parts are **only tested:**
+- **Options:** that each one is read correctly and takes effect, including patterns, sizes and times.
+- **Reading the tree:** that every entry is found; that its kind, size, time and blocks are its own, and not those of a link's target; and that whatever can't be read is reported and left out.
+- **Joining the steps:** that each pass takes the proved steps in the right order, for just the entries that it read.
+- **Writing:** how lines and notes are worded, escaped and written.
+
 ### It creates and changes no file
 The compiler checks that the program only reads files, and runs no other program.
 
 ### A still tree is listed as a full sort would list it
-Here and below, the entries are the chosen ones.
-
 **Proved:**
-- The keys that stand for entries compare just as the entries do, in all six orders, and each gives its entry back (src/order.stet). That takes for granted that a path has no zero byte, and that its age or size suits the order.
-- However often a batch narrows, it holds every key that it was offered and that's in its window, and no other. Sorting it loses and alters none (src/batch.stet, src/key_list.stet).
-- Each window begins where the last one ended. If the listing finishes, every key that the first pass found has gone to the printer, unless the pass for its window didn't find it again, or left it out as new or changed. A pass prints only keys that it found (src/listing.stet).
-- A branch is skipped only if no entry that its summary covers is in the window. Each step that makes a summary keeps covering the entries that are still to come: noting one, skipping a subfolder, and leaving a folder (src/span.stet, src/branches.stet).
+- Keys compare just as their entries do, in all six orders, and each gives its entry back. That assumes that a path has no zero byte, and that a key is made from the age or size that the order asks for (src/order.stet).
+- A batch holds every key that it was given and that's in its window, and no other, however often the window narrows. Sorting it loses and alters none (src/batch.stet, src/key_list.stet).
+- Each window begins where the last one ended, and a pass prints only what it found. If the listing finishes, it has printed all that the first pass found, except what a later pass didn't find again, or left out while catching up with new entries (src/listing.stet).
+- A branch is skipped only if its summary shows that it has nothing in the window. No step in making a summary forgets an entry that's still to be listed (src/span.stet, src/branches.stet).
 
-**Only tested:** that the walk finds every entry with its right age or size, and takes those steps in the right order; that a batch's sort puts it in order; that the passes come to an end, however fast entries arrive; that only new or changed entries are left out to that end; and how a key is turned into a line and written. Whole listings are compared with a plain sort, on random trees with a tiny batch and on real ones of up to two million files (slow/millions.sh). Tests also show that an entry that doesn't change is listed once while others change around it.
+**Only tested:** that sorting a batch puts it in order. Whole listings are compared with a plain sort, on random trees with a tiny batch and on real ones of up to two million files (slow/millions.sh).
+
+### On a changing tree, it lists what stays the same, and it ends
+**Only tested:** that an entry that doesn't change is listed once while others change around it; that the listing ends, however fast new entries are made; and that catching up leaves out only new or changed entries. It's known not to end while a large folder keeps being renamed (REVIEWS.md).
 
 ### It lists just what was chosen
 **Proved:**
-- Once a pattern has been read, it matches exactly the names that its `*`, `?` and plain bytes allow (src/pattern.stet).
-- When the walk examines an entry, and neither finds it gone nor reports a problem with it, it hands it on for listing if, and only if, its name isn't excluded and it meets every choice, by the kind, size and time that were read. An excluded folder isn't put among those that wait to be entered (src/choices.stet, src/walker.stet).
+- A pattern matches exactly the names that its `*`, `?` and plain bytes allow (src/pattern.stet).
+- An entry that was read without a problem is chosen if, and only if, its own name isn't excluded and it meets every choice, by the kind, size and time that were read. An excluded folder isn't put among those that wait to be entered (src/choices.stet, src/walker.stet).
 
-**Only tested:** how patterns, sizes and times are read from the command line; that the walk enters only the folders that wait, so that nothing below an excluded one is reached; that the listing takes only what the walk hands on; and that the unchosen cost no passes and aren't counted or reported. Listings with random choices are compared with a plain filter and sort, on still and changing trees, and test/chosen.py compares them with `find` on a real disk.
+**Only tested:** that nothing below an excluded folder is listed; that an entry is left out if a choice needs its size or age, and that can't be read; and that unchosen entries cost no passes and aren't counted or reported. Listings with random choices are compared with a plain filter and sort, on still and changing trees, and test/chosen.py compares them with `find` on a real disk.
 
 ### Only folders get a slash
-**Proved:** when the walk hands on an entry, its path is its folder's path and its name, and then one slash if, and only if, slashes were asked for and it was read as a folder. What the walk examines and doesn't hand on gets none, and the slash never makes an entry too deep (src/walker.stet). What's proved of keys and of choices holds with slashes too.
+**Proved:** a chosen entry that was read without a problem gets one slash if, and only if, slashes were asked for and it was read as a folder. Other entries get none, and a folder's slash doesn't count toward the limit on a path's length (src/walker.stet). What's proved of order and of choices holds with slashes too.
 
-**Only tested:** that the option reaches the walk; that the walk takes a slash off again before its next step; that the slash ends the line as it's written, and the ends of a range in a note; and that whole runs have the same entries, total and exit code with it as without. test/slashes.py checks that on a real disk, and gives the listings to `comm`.
+**Only tested:** that the slash reaches the folder's line and the ends of a shifted range, and no other path; and that whole runs have the same entries, total and exit code with it as without. test/slashes.py checks that on a real disk, and gives the listings to `comm`.
 
 ### The total is that of the lines
-**Proved:** an entry's length, blocks and mark for hard links are read back from the batch's form just as they were written; each key in a batch keeps what it was offered with, through narrowing and sorting; and adding an entry to the total rounds and wraps nothing (src/room.stet, src/batch.stet, src/key_list.stet).
+**Proved:** an entry's length, blocks and mark for hard links stay with it, unaltered, while it's in a batch. Adding them to the total rounds and wraps nothing (src/room.stet, src/batch.stet, src/key_list.stet).
 
-**Only tested:** that those figures are the ones that the disk gave for that entry, that each printed line is added once and no other is, and how the total is worded. test/chosen.py compares it with `find`'s figures, also while `rm` is removing the entries.
+**Only tested:** that each printed line is added once, with its own figures, and that nothing else is. test/chosen.py compares the total with `find`'s figures, also while `rm` is removing the entries.
 
 ### It never goes backward or repeats a line
-This is **checked on every line as it runs.** It's proved that, given that check, the printed keys only rise. The program would stop before it printed one out of order.
+This is **checked on every line as it runs:** the program would stop before it printed one out of order. Given that check, it's proved that each line's key comes after the one before. The order is that of the paths before they're escaped.
 
 ### It says when the listing can't be trusted
-**Proved:** the listing's exit code isn't 0 if any pass met a problem, or if a range was named as shifted.
+**Proved:** the listing's exit code isn't 0 if any pass reported something as left out because it's unreadable or too deep, or if a range was named as shifted.
 
-**Only tested:** that each failed read counts as a problem and is named; that the named ranges cover every difference that the last pass saw, even if the listed folder itself was replaced; and that `main` exits with that code. On a real disk, test/shifted.py checks the ranges' lines, counts and ends, and test/denied.py checks folders that can't be read or searched. Progress, estimates and escaping are only tested too.
+**Only tested:** that the named ranges cover every difference that the last pass saw, even if the listed folder itself was replaced; that the program exits with the listing's code; and progress and its estimates. On a real disk, test/shifted.py checks the ranges' lines, counts and ends, and test/denied.py checks folders that can't be read or searched.
 
 Changes are noticed by 64-bit fingerprints, and summaries are found by 128 bits of a path's SHA-256, so both rely on there being no collision.
 
 ### It stays within its allowance
-**Proved:** the shares of memory that the budget counts add up to no more than the allowance, making room for the choices doesn't change that sum, and no list of keys holds more than the room it was given.
+**Proved:** the shares of memory that are planned for the program's parts add up to no more than the allowance, with or without choices. No batch, or other list of keys, holds more than it was given room for.
 
-**Only tested:** that the budget counts everything, and that the code, the runtime and the other parts fit in their shares. Those sizes are measured, so they can change with the toolchain or the kernel.
+**Only tested:** that the plan counts everything, and that the code, the runtime and the other parts fit in their shares. Those sizes are measured, so they can change with the toolchain or the kernel.
 - test/memory.py measures the peak at 2M and 4M, on deep, wide and crowded trees.
 - test/allowances.py measures it from 2M to 4G, with the longest paths and notes up to 128M. It also estimates what the peak would be if all that's reserved were touched, and measures it from 2M to 16M with a total and nearly as many patterns as fit.
 - slow/full_batches.py measures it from 40M to 128M with full batches, where it has reached 94%.
