@@ -1,8 +1,7 @@
 # Notes
 
 ## Open questions about the spec
-The ticket that added `--slash` leaves this open, so it was decided without the owner.
-- **Does a folder's slash count in the order?** Yes. The slash ends the path, listings are kept for `comm`, which needs its lines sorted as they're written, and rules 3 and 4 ask the same. So `--slash` gives `a.txt`, `a/`, `a/x`, where a listing without it has `a`, `a.txt`, `a/x`. Ties in age or size go the same way. The entries are the same, but taking the slashes off doesn't always give the other listing's order.
+None.
 
 ## Rules that must always hold
 These hold with any choices, for the chosen entries.

@@ -66,7 +66,7 @@ On disk means allocated blocks, and a folder counts only its own. Anything else 
 3. The largest branches get a summary of the ages or sizes that they have left to list. Later passes skip a branch that's finished or not yet due, and report a folder that has changed (src/branches.stet).
 4. A last pass compares the tree with fingerprints of what was printed, range by range (src/ledger.stet).
 
-If entries arrive so fast that they double the listing, it says so, and from then on leaves out what's new or changed since the first pass. The last pass names those ranges.
+If entries arrive so fast that they double the listing, it says so, and from then on leaves out what's new or changed since the first pass. A new hard link to a file counts as a change to it. The last pass names those ranges.
 
 Less memory means more passes. These times are for two million files, with the kernel's caches warm:
 
