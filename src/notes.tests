@@ -36,6 +36,7 @@ test "the other notes say what happened, and where" {
   expect wording(:catching_up(9))
     == "pass 9: entries arrive too fast, so those made or changed since pass 1 are now left out"
   expect wording(:reading(1, 5120)) == "pass 1: 5,120 entries read so far"
+  expect wording(:reading(1, 1)) == "pass 1: 1 entry read so far"
   expect wording(:left_out("t/a", :too_deep))
     == "can't list t/a: it's nested too deeply for this --memory"
 }
