@@ -45,7 +45,7 @@ fn is_progress(note: Note) -> Bool {
 
 fn wording(note: Note) -> Text {
   match note {
-    :reading(pass, entries) => "pass {pass}: {entries.with_commas()} entries read so far"
+    :reading(pass, entries) => "pass {pass}: {entries_wording(entries)} read so far"
     :pass_done(estimate) => estimate.wording()
     :catching_up(pass) =>
       "pass {pass}: entries arrive too fast, so those made or changed since pass 1 are now left out"
