@@ -106,7 +106,14 @@ fn read_times(option: LogLine, texts: [Text], now: Moment) -> List<When> {
   })
 }
 
+spec fn was_total_asked_for() -> Bool {
+  any cli.read<Options>(_, _, _, _, _) returned options { options.wants_total }
+}
+
 fn main() -> u8 {
+  // Exit codes 0, 1 and 3 promise the total, if it was asked for. It's the last thing written.
+  claim result is not 0 | 1 | 3 or not was_total_asked_for() or last Stderr.write returned :done
+
   options = cli.read<Options>("noroom") catch e { return cli.report(e) }
   allowance = options.allowance()
     else return cli.report(cli.invalid("noroom", "--memory has to be a size of at least 2M"))
