@@ -48,6 +48,7 @@ These hold with any choices, for the chosen entries.
 - The argument after `--name` or `--exclude` is the pattern, even if it starts with a dash. `]` is a plain byte, and a `/` is refused even after a backslash.
 - A SIZE is a whole number of bytes, so `1.1K` is 1,126.
 - A WHEN's number may be of any size, and a day is 24 hours. A time's fraction has one to nine digits. A time with an offset, a space or small letters is refused.
+- If the total can't be written, exit code 4 or 141 takes precedence over 1 and 3, and nothing more is said.
 - An entry that's listed twice counts twice in the total. Asking for the total doesn't make a listing by name notice a change of size.
 
 ### Slashes

@@ -25,7 +25,7 @@ Progress and changes go to standard error:
 | 1 | It's in order, but the ranges that were named may have shifted. |
 | 2 | An option is wrong, the choices don't fit in the allowance, or the folder can't be opened. |
 | 3 | Something couldn't be read, and is left out. |
-| 4 | The output couldn't be written. It's 141 if the reader went away. |
+| 4 | The listing or the total couldn't be written. It's 141 if its reader went away. Losing any other note changes no exit code. |
 
 ## Showing which lines are folders
 With `--slash`, a folder's path ends in one `/`, even if it's empty or can't be read. No other path does, not even that of a link to a folder.

@@ -25,6 +25,9 @@ pub table Outcome | exit_code: u8 {
   incomplete      | 3
 }
 
+// `total` is of the lines that were printed, if it was wanted.
+pub data Report { outcome: Outcome, total: Total? }
+
 // In each pass. A busy tree would otherwise bury the other notes.
 const max_folders_named = 10
 
@@ -86,10 +89,11 @@ pub fn print_tree(
   take choices: Choices = Choices {},
   wants_total: Bool = false,
   marks_folders: Bool = false,
-) -> Outcome {
+) -> Report {
   // The exit code is never 0 if any walk left something out, or a shifted range was named.
-  claim if succeeds and result.exit_code == 0 { not has_met_problem() }
-  claim if succeeds and result.exit_code == 0 { Listing.tell_shift never called }
+  claim if succeeds and result.outcome.exit_code == 0 { not has_met_problem() }
+  claim if succeeds and result.outcome.exit_code == 0 { Listing.tell_shift never called }
+  claim if succeeds and wants_total { result.total is not none }
 
   var listing = Listing {
     format,
@@ -116,8 +120,7 @@ pub fn print_tree(
 
   listing.print_in_passes()
   outcome = listing.check()
-  if listing.total is some(total) { Notes.tell(:total(total)) }
-  outcome
+  Report { outcome, total: listing.total }
 }
 
 fn Listing.print_in_passes(edit self) {
@@ -132,6 +135,7 @@ fn Listing.print_in_passes(edit self) {
   }
 
   claim if has_met_problem() { not @problems.is_empty() }
+  claim (@total is none) == (old @total is none)
 
   @walk(:survey)
   @owed = proof_only(@batch.offered)
@@ -142,6 +146,7 @@ fn Listing.print_in_passes(edit self) {
   var purpose = Purpose.list
   while @next_window() is some(window) {
     invariant @is_up_to_date() and @has_surveyed(@owed)
+    invariant (@total is none) == (old @total is none)
 
     @estimate_rest(window.from)
     if purpose == :list and @is_outrun() {
@@ -161,6 +166,7 @@ fn Listing.end_pass(edit self) {
   }
 
   claim if succeeds { @is_up_to_date() }
+  claim (@total is none) == (old @total is none)
 
   // A key only stops being owed if the pass for its window didn't offer it.
   claim @owed == (old @owed).filter(key => not @batch.has_missed(key))
@@ -288,6 +294,7 @@ fn Listing.leave_folder(edit self) {
 
 fn Listing.print_batch(edit self) {
   claim @batch.window == old @batch.window and @batch.offered == old @batch.offered
+  claim (@total is none) == (old @total is none)
 
   // It adds the keys that were offered and are in the window, and no others.
   claim every key: [u8] {

@@ -35,7 +35,13 @@ const tiny = Budget {
 }
 
 fn list(order: Order, budget: Budget = tiny, wish: Wish = Wish {}) -> Outcome {
-  print_tree("t", Format.new(order, "t"), budget, wish.choices(), marks_folders: wish.has_slashes)
+  print_tree(
+    "t",
+    Format.new(order, "t"),
+    budget,
+    wish.choices(),
+    marks_folders: wish.has_slashes,
+  ).outcome
 }
 
 fn printed_lines() -> List<Text> { Stdout.out.utf8_lossy().lines().map(line => copy line) }
@@ -698,7 +704,7 @@ test "wherever entries arrive, the listing's length is bounded by the tree that 
 // The total
 
 // With their tags, a batch holds seven keys.
-fn list_with_total(order: Order, wish: Wish = Wish {}) -> Outcome {
+fn list_with_total(order: Order, wish: Wish = Wish {}) -> Report {
   print_tree(
     "t",
     Format.new(order, "t"),
@@ -733,10 +739,9 @@ test "the total is exactly that of the lines, and changes none of them" (
   for name in ["y", "z"][..rng.below(3)] { file_details.make_hard_link("t/x", "t/{name}") }
 
   asked = each(Wish {}, wish)
-  expect list_with_total(order, asked) == :exact
   rows = in_order(order, rows_on_disk(order, asked))
+  expect list_with_total(order, asked) == Report { outcome: :exact, total: total_on_disk(rows) }
   expect printed_rows(order) == rows
-  expect Notes.told.last() == :total(total_on_disk(rows))
 }
 
 // Takes the listed folder away once it's been read to its end, before any line is printed.
@@ -762,8 +767,11 @@ test "the total is of the entries as they were read, though they're gone when th
   order = Order { by: each(:name, :age, :size), is_reversed: each(false, true) }
   total = total_on_disk(rows_on_disk(order))
 
-  with FileInfo = Remover {} { expect list_with_total(order) == :shifted }
-  expect printed_lines().size == 5 and Notes.told.last() == :total(total)
+  with FileInfo = Remover {} {
+    expect list_with_total(order) == Report { outcome: :shifted, total }
+  }
+
+  expect printed_lines().size == 5
 }
 
 test "an entry that's read twice in one pass, at two sizes, is listed and counted once" {
@@ -774,8 +782,9 @@ test "an entry that's read twice in one pass, at two sizes, is listed and counte
   FileInfo.read_names.answer_next(:ok([]))
   FileInfo.stat.answer_next(:ok(unix.Metadata { ..metadata, size: 7 }))
 
-  expect list_with_total(Order { by: :name }) == :exact and printed_lines() == ["t/a"]
-  expect Notes.told.last() is some(:total(total)) and total.entries == 1 and total.length is 5 | 7
+  report = list_with_total(Order { by: :name })
+  expect report.outcome == :exact and printed_lines() == ["t/a"]
+  expect report.total is some(total) and total.entries == 1 and total.length is 5 | 7
 }
 
 // Slashes
@@ -799,9 +808,7 @@ test "with slashes, a still tree is listed as a full sort of those lines would" 
 // Some of the random trees' paths are over each of these.
 type PathLimit = Int where 0 <= it <= 12
 
-fn problems_and_total(notes: [Note]) -> List<Note> {
-  notes.filter(note => note is :left_out(_, _) | :total(_))
-}
+fn problems_in(notes: [Note]) -> List<Note> { notes.filter(note => note is :left_out(_, _)) }
 
 test "slashes change no entry, problem, total or outcome" (
   order: Order,
@@ -817,13 +824,13 @@ test "slashes change no entry, problem, total or outcome" (
 
   budget = Budget { ..tiny, walk: walker.Limits { ..tiny.walk, longest_path } }
   (format, choices) = (Format.new(order, "t"), each(Wish {}, wish).choices())
-  outcome = print_tree("t", format, budget, choices, wants_total: true)
+  report = print_tree("t", format, budget, choices, wants_total: true)
   (lines, told) = (printed_lines(), Notes.told)
 
-  expect print_tree("t", format, budget, choices, wants_total: true, marks_folders: true) == outcome
+  expect print_tree("t", format, budget, choices, wants_total: true, marks_folders: true) == report
   expect printed_lines()[lines.size..].map(line => copy line.trim_suffix("/")).sorted()
     == lines.sorted()
-  expect problems_and_total(Notes.told[told.size..]) == problems_and_total(told)
+  expect problems_in(Notes.told[told.size..]) == problems_in(told)
 }
 
 test "with slashes, a changing tree never goes backward, loses no steady entry, and is reported" (

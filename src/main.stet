@@ -106,14 +106,7 @@ fn read_times(option: LogLine, texts: [Text], now: Moment) -> List<When> {
   })
 }
 
-spec fn was_total_asked_for() -> Bool {
-  any cli.read<Options>(_, _, _, _, _) returned options { options.wants_total }
-}
-
 fn main() -> u8 {
-  // Exit codes 0, 1 and 3 promise the total, if it was asked for. It's the last thing written.
-  claim result is not 0 | 1 | 3 or not was_total_asked_for() or last Stderr.write returned :done
-
   options = cli.read<Options>("noroom") catch e { return cli.report(e) }
   allowance = options.allowance()
     else return cli.report(cli.invalid("noroom", "--memory has to be a size of at least 2M"))
@@ -122,6 +115,13 @@ fn main() -> u8 {
     else return cli.report(cli.invalid("noroom", "--memory has to be larger to hold these choices"))
   top: Path = options.folder?.path() else "."
   _ = io.Folder.open_to_read(top) catch e { return io.report(cannot_start, "noroom: {e}") }
+  list(top, options, shares, choices)
+}
+
+// Returns the exit code.
+fn list(take top: Path, options: Options, shares: Budget, take choices: Choices) -> u8 {
+  // Exit codes 0, 1 and 3 promise the total, if it was asked for. It's the last thing written.
+  claim if options.wants_total and result is 0 | 1 | 3 { last Stderr.write returned :done }
 
   format = Format.new(
     Order { by: options.by, is_reversed: options.is_reversed },
@@ -130,13 +130,19 @@ fn main() -> u8 {
   )
 
   with Notes = notes.StandardError { shows_progress: not options.is_quiet } {
-    outcome = listing.print_tree(
+    report = listing.print_tree(
       top, format, shares, choices, options.wants_total, options.has_slashes,
     ) catch e {
       if e.reason is :closed { return reader_left }
       return io.report(output_lost, "noroom: the listing is incomplete: {e}")
     }
 
-    outcome.exit_code
+    if report.total is some(total) {
+      notes.write_total(total) catch reason {
+        return if reason is :closed { reader_left } else { output_lost }
+      }
+    }
+
+    report.outcome.exit_code
   }
 }

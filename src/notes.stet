@@ -15,7 +15,6 @@ pub type Note =
   | more_folders_changed(pass: Int, count: Int)
   | left_out(path: Text, Problem)
   | more_left_out
-  | total(Total)
 
 // Where things stand after a pass that isn't the last.
 pub data Estimate { pass: Int, listed: Int, total: Int, passes_left: Int, time_left: Duration }
@@ -32,11 +31,17 @@ pub data StandardError { shows_progress: Bool }
 pub StandardError is Notes {
   fn tell(self, note: Note) {
     if is_progress(note) and not @shows_progress { return }
-
-    // A note can be eight times as long as the longest path, and the budget has no room for the
-    // copies that `io.print_error` would make. If it can't be written, there's nowhere to say so.
-    _ = Stderr.write(concat(["noroom: ", wording(note), "\n"]))
+    write_line(wording(note)) catch _ {}  // There's nowhere to say that it's lost.
   }
+}
+
+// The total was asked for, so unlike a note, it can't be lost in silence.
+pub fn write_total(total: Total) { write_line(total_wording(total)) }
+
+// A note can be eight times as long as the longest path, and the budget has no room for the copies
+// that `io.print_error` would make.
+fn write_line(text: Str) {
+  if Stderr.write(concat(["noroom: ", text, "\n"])) is :failed(reason) { fail reason }
 }
 
 fn is_progress(note: Note) -> Bool {
@@ -57,7 +62,6 @@ fn wording(note: Note) -> Text {
     :left_out(path, :unreadable(reason)) => "can't read {path}: {reason}"
     :left_out(path, :too_deep) => "can't list {path}: it's nested too deeply for this --memory"
     :more_left_out => "more entries are left out, and won't be named"
-    :total(total) => total_wording(total)
   }
 }
 

@@ -44,10 +44,10 @@ test "the other notes say what happened, and where" {
 test "a total has commas at any size, and only mentions hard links that take room" {
   total = Total { entries: 1204, length: 5_000_000, on_disk: 7_340_032 }
   usual = "total: 1,204 entries, 5,000,000 bytes long, 7,340,032 bytes on disk"
-  expect wording(:total(total)) == usual
-  expect wording(:total(Total { ..total, hard_linked: 8192 }))
+  expect total_wording(total) == usual
+  expect total_wording(Total { ..total, hard_linked: 8192 })
     == "{usual} (8,192 of them hard-linked)"
-  expect wording(:total(Total { entries: 1, length: 1 }))
+  expect total_wording(Total { entries: 1, length: 1 })
     == "total: 1 entry, 1 byte long, 0 bytes on disk"
   expect bytes_wording(i128(Int.max_value()) * 2000 + 7) == "18,446,744,073,709,551,614,007 bytes"
 }
