@@ -16,6 +16,7 @@ These hold with any choices, for the chosen entries.
 9. If the tree holds still, I get exactly the full listing less the unchosen lines, and the total is exactly that of my lines.
 10. With `--slash`, every folder's line ends in a slash, and no other line does.
 11. If the tree holds still, I get the same entries, total and exit code with `--slash` as without.
+12. A pipe never gets part of a line that fits in 4,096 bytes.
 
 ## Other rules
 - A name is the whole path, compared byte by byte, as `find | LC_ALL=C sort` does. The locale is ignored. Ties in age or size are broken by that path.

@@ -13,6 +13,8 @@ Lists everything below a folder by name, age or size, in a fixed amount of memor
 
 The allowance is 16 MiB unless you give one, and can be as little as 2 MiB. A line has the size in bytes or the time in UTC and a tab, if it's sorted by one, and then the path. Bytes that could forge a line or control a terminal are written as `\x0a`, and a backslash as `\\`. Give other programs `--null`, which leaves paths as they are.
 
+However the program is killed, a pipe gets only whole lines. **A line of over 4,096 bytes with its ending, or output to a file, may still be cut,** and half a path can name something else. So check the exit code before you give a saved listing to `rm`.
+
 Progress and changes go to standard error:
 
     noroom: pass 2: listed 600,613 of about 2,010,100 (29%), about 6 passes and 2s to go

@@ -3,19 +3,21 @@
 import io
 import ./lines { Format }
 
-// Lines are gathered until there's this much to write.
-pub const chunk_size = 32 * 1024
+// A pipe takes a write of this much (PIPE_BUF) whole or not at all, even if we're killed meanwhile.
+const chunk_size = 4096
 
 pub type Printer {
   pub readonly format: Format,
   pub readonly count: Int = 0,
   last_key: List<u8> = [],
-  unwritten: List<u8> = [],
+  line: List<u8> = [],                                               // the latest
+  unwritten: List<u8> = [],                                          // whole lines
   pub readonly printed: ProofOnly<List<List<u8>>> = proof_only([]),  // the key of each line so far
 }
   // The listing never goes backward or repeats a line.
   claim every later in 0..@printed.size, earlier in 0..later { @printed[earlier] < @printed[later] }
   claim @count == @printed.size and @last_key == (@printed.last() else [])
+  claim @unwritten.size <= 4096
 
 pub fn Printer.new(take format: Format) -> Printer {
   claim result.printed.size == 0
@@ -34,25 +36,36 @@ pub fn Printer.print(edit self, key: [u8]) -> Bool {
   claim key.size == 0 or @printed.has(key)
 
   if key == @last_key[..] { return false }
-  @add_line(key)
-  if @unwritten.size >= chunk_size { @flush() }
+  @make_line(key)
+  @send_line()
   true
 }
 
-fn Printer.add_line(edit self, key: [u8]) {
+fn Printer.make_line(edit self, key: [u8]) {
   proved require key > @last_key[..]
   claim @last_key[..] == key
   claim @printed == old @printed + [key]
   claim Format.add_line.calls.size == 1 and Format.add_line(_, key, _) called
 
-  @format.add_line(key, edit @unwritten)
+  @line.clear()
+  @format.add_line(key, edit @line)
   @count += 1
   @last_key.clear()
   @last_key.extend(key)
   @printed = proof_only(@printed + [key])
 }
 
+fn Printer.send_line(edit self) {
+  // A write that a pipe could cut has nothing but the one line that's too long.
+  claim before io.write_stdout(data) { data.size <= 4096 or data == old @line }
+
+  if @unwritten.size + @line.size > chunk_size { @flush() }
+  if @line.size > chunk_size { io.write_stdout(@line) } else { @unwritten.extend(@line) }
+}
+
 pub fn Printer.flush(edit self) {
+  claim before io.write_stdout(data) { data.size <= 4096 }
+
   if @unwritten.is_empty() { return }
   io.write_stdout(@unwritten)
   @unwritten.clear()
