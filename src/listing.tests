@@ -503,6 +503,42 @@ test "a pass names only so many changed folders, and counts the rest" {
   expect Notes.told.has(:more_folders_changed(2, 3))
 }
 
+// Folders that move while they're being found
+
+// Renames t/queue-0 to the next number, each time that its name has just been read.
+shared type Renamer { number: Int = 0 }
+
+fn Renamer.rename(edit self) fails io.Error {
+  parent = io.Folder.open_to_edit("t")
+  (from, to) = ("queue-{@number}", "queue-{@number + 1}")
+  _ = FileControl.rename_new_in(parent.handle, from, parent.handle, to)
+  @number += 1
+}
+
+Renamer is FileInfo {
+  fn read_names(edit self, folder: system.OpenFile, start: Bool) -> FileInfo.read_names {
+    answer = FileInfo.read_names(folder, start)
+    if start
+        and answer is :ok(entries)
+        and entries.any(entry => entry.text() == "queue-{@number}") {
+      @rename() catch e { panic("the fake disk failed: {e}") }
+    }
+
+    answer
+  }
+
+  forward stat, stat_of, id_of, open_parent, read_folder, read_link_in, disk_space, get_attribute
+  forward read_attributes, check_access, has_writer_in, real_path_of, take_cause, forget_causes
+  forward are_new_files_private
+}
+
+test "a folder that's renamed in every pass doesn't go missing with exit code 0" {
+  for path in ["t/shop/a.jpg", "t/queue-0/1.json"] { Fs.write_file(path, "") }
+  with FileInfo = Renamer {} {
+    expect list(Order { by: each(:size, :name) }, tiny, Wish { kind: :file }) == :shifted
+  }
+}
+
 // Problems
 
 test "a folder that can't be read is named once, in however many passes" {
