@@ -539,6 +539,95 @@ test "a folder that's renamed in every pass doesn't go missing with exit code 0"
   }
 }
 
+// How a folder's files come to be under its next name.
+type Move = renamed | replaced_by_file | replaced_by_link | emptied_and_removed
+
+// Moves a queue to its next number, just before one read of each walk.
+shared type Mover {
+  parent: Text,
+  move: Move,
+  reads_first: Int,
+  hides_kinds: Bool,
+  reads: Int = 0,  // in this walk
+  number: Int = 0,
+}
+
+fn Mover.move_queue(edit self) fails io.Error {
+  parent = io.Folder.open_to_edit(system.any_path(@parent))
+  (from, to) = ("queue-{@number}", "queue-{@number + 1}")
+  @number += 1
+  if @move == :emptied_and_removed {
+    Fs.folders["{@parent}/{to}"] = true
+    (emptied, filled) = (parent.subfolder(from), parent.subfolder(to))
+    for name in ["a1", "sub"] {
+      expect FileControl.rename_new_in(emptied.handle, name, filled.handle, name) == :done
+    }
+
+    expect FileControl.remove_folder_in(parent.handle, from) == :done
+    return
+  }
+
+  expect FileControl.rename_new_in(parent.handle, from, parent.handle, to) == :done
+  if @move == :replaced_by_file { Fs.write_file("{@parent}/{from}", "") }
+  if @move == :replaced_by_link { _ = FileControl.any_link_in(to, parent.handle, from) }
+}
+
+fn Mover.count_read(edit self) {
+  if @reads == @reads_first {
+    @move_queue() catch e { panic("the fake disk failed: {e}") }
+  }
+
+  @reads += 1
+}
+
+Mover is FileInfo {
+  fn read_names(edit self, folder: system.OpenFile, start: Bool) -> FileInfo.read_names {
+    @count_read()
+    answer = FileInfo.read_names(folder, start)
+    if not @hides_kinds { return answer }
+    :ok(entries) = answer else return answer
+    :ok(entries.map(entry => unix.Entry { name: entry.name, kind: :unknown }))
+  }
+
+  fn stat(edit self, at: system.At, follow: Bool) -> FileInfo.stat {
+    @count_read()
+    FileInfo.stat(at, follow)
+  }
+
+  fn real_path_of(edit self, file: system.OpenFile) -> FileInfo.real_path_of {
+    @reads = 0
+    FileInfo.real_path_of(file)
+  }
+
+  forward stat_of, id_of, open_parent, read_folder, read_link_in, disk_space, get_attribute
+  forward read_attributes, check_access, has_writer_in, take_cause, forget_causes
+  forward are_new_files_private
+}
+
+type EarlyRead = Int where 0 <= it <= 15
+
+test "whenever a folder moves, exit code 0 means that its files were listed" (
+  order: Order,
+  seed: u32,
+  move: Move,
+  reads_first: EarlyRead,
+  hides_kinds: Bool,
+) {
+  var rng = random.new(seed)
+  make_tree(edit rng, rng.below(4))
+  parent = random_folder(edit rng)
+  for path in ["a1", "sub/a2"] { Fs.write_file("{parent}/queue-0/{path}", "") }
+
+  // Neither the queue's own line is chosen, nor what takes its place.
+  wish = Wish { kind: each(Kind.file, none), wants_names: true }
+  count = rows_on_disk(order, wish).size
+  outcome = with FileInfo = Mover { parent, move, reads_first, hides_kinds } {
+    list(order, tiny, wish)
+  }
+
+  expect outcome == :shifted or (outcome == :exact and printed_lines().size == count)
+}
+
 // Problems
 
 test "a folder that can't be read is named once, in however many passes" {
