@@ -28,6 +28,7 @@ These hold with any choices, for the chosen entries.
 - Each pass looks for the listed folder by the name that was given. If it's moved or replaced, or its link is pointed elsewhere, that's a change like any other: the listing goes on with what's there now, and the ranges that differ are reported.
 - Other disks that are mounted in the tree are entered. The runtime refuses /proc.
 - The last pass can't see a change that's made behind it, or one that was undone before it came.
+- A folder that the last pass can't find may have been moved, removed or replaced by something that isn't a folder, and may be the listed one. On a disk that doesn't report kinds, any name that it can't find is taken for a folder's.
 - A new entry may go unlisted if its place has been passed, if its branch is skipped, or if it sorts after all that the first pass found. Its range is then reported.
 - Once twice as many lines are printed as the first pass found entries, the listing says that entries arrive too fast, and catches up: it leaves out what was made or changed since the first pass, and reports those ranges. It goes by each entry's time of last change (ctime), so a write, a chmod or a new name inside a folder counts, and the disk's clock has to agree with this machine's. A time that's still in the future doesn't, so a flood on a disk whose clock runs ahead can still keep the listing going, and an entry whose stamp comes due during the run is taken for changed.
 - A folder's change is reported when it's next read, if it has a summary. Each pass names ten folders and counts the rest. A listing by name notices only names, and one by age or size notices that too.

@@ -24,7 +24,7 @@ Progress and changes go to standard error:
 | Exit code | Meaning |
 |-|-|
 | 0 | The listing matched the tree when it was checked at the end. |
-| 1 | It's in order, but the ranges that were named may have shifted. |
+| 1 | It's in order, but the ranges that were named may have shifted, or the last pass couldn't find a folder. |
 | 2 | An option is wrong, the choices don't fit in the allowance, or the folder can't be opened. |
 | 3 | Something couldn't be read, and is left out. |
 | 4 | The listing or the total couldn't be written. It's 141 if its reader went away. Losing any other note changes no exit code. |
@@ -68,8 +68,6 @@ On disk means allocated blocks, and a folder counts only its own. Anything else 
 3. The largest branches get a summary of the ages or sizes that they have left to list. Later passes skip a branch that's finished or not yet due, and report a folder that has changed (src/branches.stet).
 4. A last pass compares the tree with fingerprints of what was printed, range by range (src/ledger.stet).
 
-If entries arrive so fast that they double the listing, it says so, and from then on leaves out what's new or changed since the first pass. A new hard link to a file counts as a change to it. The last pass names those ranges.
-
 Less memory means more passes. These times are for two million files, with the kernel's caches warm:
 
 | Tree | Order | Allowance | Passes | Time |
@@ -81,6 +79,22 @@ Less memory means more passes. These times are for two million files, with the k
 | 10,000 folders, with all sizes in each | size | 2M | 308 | 275 s |
 
 Entries that aren't chosen cost no passes. Finding and totaling 1,673 large files among two million takes one pass and the check, and 6 s.
+
+## When the tree changes
+### Folders that move
+If the last pass reads a folder's name and then can't find that folder, it says so, whatever the choices and even with `--quiet`, and the exit code is 1 or 3. It names ten such folders and counts the rest. An excluded folder isn't looked for.
+
+    noroom: pass 7: can't find shop/queue-41 any more, so what it held may be missing
+
+The last pass takes time, so these moves can still go unseen. The first four can leave entries out with exit code 0, if the earlier passes missed them too.
+- An entry moves from a folder that's still to be read into one that has been read.
+- An entry is renamed while the folder that it's in is being read, so that the system gives neither name.
+- A folder moves, and another folder takes its name before it's opened. On a disk that doesn't report kinds, that goes for a file or a link that takes its name too.
+- Something that isn't a folder moves between the reading of its name and of its size or age.
+- An entry moves once the last pass has read it, or moves back before that.
+
+### Entries that keep arriving
+If entries arrive so fast that they double the listing, it says so, and from then on leaves out what's new or changed since the first pass. A new hard link to a file counts as a change to it. The last pass names those ranges.
 
 ## What's proved, and what isn't
 Below, the entries are the chosen ones. A *window* is the stretch of the order that one pass lists, a *batch* holds that pass's entries, and a *key* is the bytes that an entry is sorted by.

@@ -50,11 +50,12 @@ type Listing {
   ledger: Ledger,
   problems: Problems,
   progress: Progress,
-  seed: u64,                 // for hashing keys, so that nobody can choose names that hash alike
-  folders_changed: Int = 0,  // in this pass
-  key: List<u8> = [],        // the current entry's
-  tag: List<u8> = [],        // its room, if there's a total
-  total: Total?,             // of the lines printed so far, if it's wanted
+  seed: u64,                   // for hashing keys, so that nobody can choose names that hash alike
+  folders_changed: Int = 0,    // in this pass
+  folders_vanished: Size = 0,  // in the check
+  key: List<u8> = [],          // the current entry's
+  tag: List<u8> = [],          // its room, if there's a total
+  total: Total?,               // of the lines printed so far, if it's wanted
 
   // When the first pass ended.
   surveyed_at: FileTime = FileTime.from_seconds(0),
@@ -79,6 +80,7 @@ spec fn Listing.has_surveyed(self, keys: [List<u8>]) -> Bool {
 }
 
 spec fn has_met_problem() -> Bool { Walker.next returned some(:problem(_)) }
+spec fn has_met_vanished() -> Bool { Walker.next returned some(:vanished) }
 
 // With `marks_folders`, a folder's slash is part of its key, so that the lines are in order as
 // they're written. Fails only if the output is lost.
@@ -212,6 +214,7 @@ fn Listing.walk(edit self, purpose: Purpose) {
   }
 
   claim if has_met_problem() or not (old @problems).is_empty() { not @problems.is_empty() }
+  claim if purpose == :check and has_met_vanished() { @folders_vanished > 0 }
 
   @progress.begin_pass()
   @folders_changed = 0
@@ -228,6 +231,7 @@ fn Listing.walk(edit self, purpose: Purpose) {
 
     // A problem is never forgotten.
     invariant if has_met_problem() or not (old @problems).is_empty() { not @problems.is_empty() }
+    invariant if purpose == :check and has_met_vanished() { @folders_vanished > 0 }
 
     match step {
       :entry(rank, room) => @visit_entry(rank, room, purpose)
@@ -237,6 +241,7 @@ fn Listing.walk(edit self, purpose: Purpose) {
       }
       :folder => @visit_folder(purpose)
       :left => @leave_folder()
+      :vanished => if purpose == :check { @tell_vanished() }
       :problem(problem) => {
         @problems.add(@format, @walker.path, problem)
         @branches.add_unknown()
@@ -292,6 +297,14 @@ fn Listing.leave_folder(edit self) {
   }
 }
 
+// The other passes may have missed this folder too, and then no range would show it.
+fn Listing.tell_vanished(edit self) {
+  @folders_vanished += 1
+  if @folders_vanished <= max_folders_named {
+    Notes.tell(:vanished(@progress.pass, @format.path_text(@walker.path)))
+  }
+}
+
 fn Listing.print_batch(edit self) {
   claim @batch.window == old @batch.window and @batch.offered == old @batch.offered
   claim (@total is none) == (old @total is none)
@@ -326,14 +339,19 @@ fn Listing.print_batch(edit self) {
 fn Listing.check(edit self) -> Outcome {
   claim if has_met_problem() or not (old @problems).is_empty() { result == :incomplete }
   claim if result == :exact { Listing.tell_shift never called }
+  claim if result == :exact { not has_met_vanished() }
 
   shows_progress = @progress.pass > 1  // A small listing with nothing wrong is silent.
   if shows_progress { Notes.tell(:checking(@progress.pass, @printer.count)) }
   @walk(:check)
+  if @folders_vanished > max_folders_named {
+    Notes.tell(:more_vanished(@progress.pass, @folders_vanished - max_folders_named))
+  }
+
   @ledger.each_shift(shift => @tell_shift(shift))
 
   if not @problems.is_empty() { return :incomplete }
-  if @ledger.has_shifts() { return :shifted }
+  if @ledger.has_shifts() or @folders_vanished > 0 { return :shifted }
   if shows_progress { Notes.tell(:nothing_shifted) }
   :exact
 }

@@ -537,6 +537,49 @@ test "a folder that's renamed in every pass doesn't go missing with exit code 0"
   with FileInfo = Renamer {} {
     expect list(Order { by: each(:size, :name) }, tiny, Wish { kind: :file }) == :shifted
   }
+
+  expect Notes.told == [:vanished(2, "t/queue-1")]
+}
+
+// Makes the next read of the top give the names of folders that aren't there.
+fn read_missing_folders(names: [Text]) {
+  FileInfo.read_names.answer_next(:ok(names.map(name => unix.Entry {
+    name: copy name.bytes,
+    kind: :folder,
+  })))
+
+  FileInfo.read_names.answer_next(:ok([]))
+}
+
+test "the last pass names ten folders that it can't find, and counts the rest" {
+  io.make_folders("t")
+  count = each(10, 11, 13)
+  for _ in 0..2 {
+    read_missing_folders(List.filled_by(count, number => "gone-{number}"))
+  }
+
+  expect list(Order { by: each(:name, :size) }, tiny, Wish { wants_names: true }) == :shifted
+  expect Notes.told[..10].all(note => note is :vanished(2, path) and path.starts_with("t/gone-"))
+  expect Notes.told[10..] == if count == 10 { [] } else { [:more_vanished(2, count - 10)] }
+}
+
+test "it's no matter if the folder is excluded, or if only an earlier pass can't find it" {
+  io.make_folders("t")
+  read_missing_folders(["gone", "b"])
+  read_missing_folders(["b"])
+  expect list(Order { by: each(:name, :size) }, tiny, Wish { kind: :file, excludes: true })
+    == :exact
+  expect Notes.told == []
+}
+
+test "something that can't be read takes precedence over a folder that can't be found" {
+  for path in ["t/locked/secret", "t/queue-0/1.json"] { Fs.write_file(path, "") }
+  file_details.chmod("t/locked", 0)
+  with FileInfo = Renamer {} {
+    expect list(Order { by: :name }, tiny, Wish { kind: :file }) == :incomplete
+  }
+
+  expect Notes.told.has(:vanished(2, "t/queue-1"))
 }
 
 // How a folder's files come to be under its next name.
@@ -613,6 +656,9 @@ test "whenever a folder moves, exit code 0 means that its files were listed" (
   reads_first: EarlyRead,
   hides_kinds: Bool,
 ) {
+  // Without its kind, a name that leads to a file looks just as if it always had.
+  if hides_kinds and move is :replaced_by_file | :replaced_by_link { return }
+
   var rng = random.new(seed)
   make_tree(edit rng, rng.below(4))
   parent = random_folder(edit rng)

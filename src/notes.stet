@@ -13,6 +13,8 @@ pub type Note =
   | shifted(ShiftedRange)
   | folder_changed(pass: Int, path: Text, Change)
   | more_folders_changed(pass: Int, count: Int)
+  | vanished(pass: Int, path: Text)
+  | more_vanished(pass: Int, count: Int)
   | left_out(path: Text, Problem)
   | more_left_out
 
@@ -59,6 +61,9 @@ fn wording(note: Note) -> Text {
     :shifted(range) => range.wording()
     :folder_changed(pass, path, change) => "pass {pass}: {path} {change_wording(change)}"
     :more_folders_changed(pass, count) => "pass {pass}: {count.with_commas()} more changed too"
+    :vanished(pass, path) =>
+      "pass {pass}: can't find {path} any more, so what it held may be missing"
+    :more_vanished(pass, count) => "pass {pass}: {count.with_commas()} more can't be found either"
     :left_out(path, :unreadable(reason)) => "can't read {path}: {reason}"
     :left_out(path, :too_deep) => "can't list {path}: it's nested too deeply for this --memory"
     :more_left_out => "more entries are left out, and won't be named"

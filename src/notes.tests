@@ -33,6 +33,9 @@ test "the other notes say what happened, and where" {
   expect wording(:folder_changed(3, "t/a", change))
     == "pass 3: t/a has changed since pass 2 (had 1 entry, now 1,000)"
   expect wording(:more_folders_changed(3, 7)) == "pass 3: 7 more changed too"
+  expect wording(:vanished(3, "t/a"))
+    == "pass 3: can't find t/a any more, so what it held may be missing"
+  expect wording(:more_vanished(3, 1200)) == "pass 3: 1,200 more can't be found either"
   expect wording(:catching_up(9))
     == "pass 9: entries arrive too fast, so those made or changed since pass 1 are now left out"
   expect wording(:reading(1, 5120)) == "pass 1: 5,120 entries read so far"

@@ -16,6 +16,7 @@ pub type Step =
   | unchosen            // It's an entry not to list. A `:folder` may follow, unless it's excluded.
   | folder              // It's a folder, or the top, and will be skipped unless `enter` is called.
   | left                // It's a folder that was entered, and is now done.
+  | vanished            // It was read as a folder, or may have been one, and now there's none.
   | problem(Problem)    // It, or some of what's in it, is left out.
 
 pub type Problem = unreadable(FsError) | too_deep
@@ -131,9 +132,15 @@ pub fn Walker.changed_at(self) -> FileTime? {
 
 // Goes into the folder of the latest step. If it returns true, a `:left` will follow for it.
 pub fn Walker.enter(edit self) -> Bool {
+  claim result or @next_step is some(:vanished | :problem(_))
+
   handle = @open_path() catch reason {
-    // A folder that has been removed or replaced is only a change.
-    if reason is not :missing | :not_folder { @next_step = :problem(:unreadable(reason)) }
+    @next_step = if reason is :missing | :not_folder {
+      :vanished
+    } else {
+      :problem(:unreadable(reason))
+    }
+
     return false
   }
 
@@ -218,17 +225,28 @@ fn Walker.read_more(edit self) -> Step? {
   level.is_started = true
   match take answer {
     :ok(names) => {
-      if names.is_empty() { level.handle = none }
       @names = names
-      none
+      if not @names.is_empty() { return none }
+
+      has_vanished = is_removed(level.open_handle())
+      level.handle = none
+      if has_vanished { :vanished } else { none }
     }
     :failed(reason) => {
       level.handle = none
 
       // It's missing if it was emptied and removed while it was open.
-      if reason is :missing { none } else { :problem(:unreadable(reason)) }
+      if reason is :missing { :vanished } else { :problem(:unreadable(reason)) }
     }
   }
+}
+
+// A folder that's removed while it's open may just read as empty. Some disks give every folder no
+// links, so that isn't enough to go by.
+fn is_removed(folder: OpenFile) -> Bool {
+  FileInfo.stat_of(folder) is :ok(found)
+    and found.links == 0
+    and FileInfo.real_path_of(folder) is :failed(:missing)
 }
 
 // If only its kind was read, an entry might have any size and age.
@@ -240,9 +258,16 @@ spec fn path_in(folder: [u8], name: [u8]) -> [u8] {
   if folder.size == 0 { name } else { folder + ['/'] + name }
 }
 
-// Returns none if the entry has been removed since its name was read.
+// Returns none if the entry has been removed since its name was read, and wasn't a folder.
 fn Walker.examine(edit self, entry: unix.Entry) -> Step? {
   claim if result is none { Walker.stat returned :failed(:missing) }
+
+  // A folder that isn't excluded waits to be entered, or else a step says why not.
+  claim if entry.kind == :folder and not @choices.bar(entry.name) {
+    @waiting == old @waiting + ['/'] + entry.name
+      or result is some(:vanished | :problem(_))
+      or @next_step == :vanished
+  }
 
   // An excluded entry isn't listed, and doesn't wait to be entered.
   claim if @choices.bar(entry.name) { result == :unchosen and @waiting == old @waiting }
@@ -283,12 +308,13 @@ fn Walker.examine(edit self, entry: unix.Entry) -> Step? {
   if (is_chosen and @needs_metadata()) or kind == :unknown {
     match @stat(entry.name) {
       :ok(metadata) => {
+        if kind == :folder and metadata.kind != :folder { @next_step = :vanished }
         kind = metadata.kind
         rank = rank_of(metadata, @by)
         is_chosen = @choices.chooses(entry.name, metadata)
         if @measures_room { room = Room.of(metadata) }
       }
-      :failed(:missing) => return none
+      :failed(:missing) => return if kind is :folder | :unknown { :vanished } else { none }
       :failed(reason) => return :problem(if is_too_long { :too_deep } else { :unreadable(reason) })
     }
   }

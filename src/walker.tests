@@ -34,6 +34,7 @@ fn walk<E>(
       :unchosen => {}
       :folder => if enters(path) and walker.enter() { depth += 1 }
       :left => depth -= 1
+      :vanished => seen.push("{path}: vanished")
       :problem(problem) => seen.push("{path}: {problem}")
     }
   }
@@ -63,9 +64,9 @@ test "a failing read is a problem, and isn't taken for the end of the folder" {
   expect walk(:name, roomy, _ => true) == [": unreadable(the system reported an error)"]
 }
 
-test "a folder that's removed while it's open is only a change" {
+test "a folder that's removed while it's open has vanished" {
   FileInfo.read_names.answer_next(:failed(:missing))
-  expect walk(:name, roomy, _ => true) == []
+  expect walk(:name, roomy, _ => true) == [": vanished"]
 }
 
 test "what's over a limit is a problem" {
@@ -74,7 +75,7 @@ test "what's over a limit is a problem" {
   expect walk(:name, Limits { ..roomy, waiting: 1 }, _ => true) == ["a", "b: too_deep"]
 }
 
-test "an entry of unknown kind is examined, and left out if it has gone" {
+test "an entry of unknown kind is examined, and may have been a folder if it has gone" {
   FileInfo.read_names.answer_next(:ok([
     unix.Entry { name: copy "b".bytes, kind: :unknown },
     unix.Entry { name: copy "gone".bytes, kind: :unknown },
@@ -85,9 +86,15 @@ test "an entry of unknown kind is examined, and left out if it has gone" {
   expect walk(:name, roomy, path => {
     folders.push(path)
     true
-  }) == ["b"]
+  }) == ["b", "gone: vanished"]
 
   expect folders == ["", "b"]
+}
+
+test "a file that has gone is only left out" {
+  FileInfo.read_names.answer_next(:ok([unix.Entry { name: copy "gone".bytes, kind: :file }]))
+  FileInfo.read_names.answer_next(:ok([]))
+  expect walk(:size, roomy, _ => true) == []
 }
 
 test "a deep tree is walked with few folders open" {
@@ -120,20 +127,20 @@ fn replace_folder(path: Path, replacement: Replacement) {
   }
 }
 
-test "a folder that's replaced just before it's entered is only a change" {
+test "a folder that's replaced just before it's entered has vanished" {
   replacement = each(Replacement.all)
   expect walk(:name, roomy, path => {
     if path == "b" { replace_folder("top/b", replacement) }
     true
-  }) == ["a", "b"]
+  }) == ["a", "b", "b: vanished"]
 }
 
-test "so is one that's replaced after it's closed, while its subfolders wait" {
+test "so has one that's replaced after it's closed, while its subfolders wait" {
   replacement = each(Replacement.all)
   expect walk(:name, Limits { ..roomy, crowded: 1024 }, path => {
     if path == "b/d" { replace_folder("top/b", replacement) }
     true
-  }) == ["a", "b", "b/c", "b/d"]
+  }) == ["a", "b", "b/c", "b/d", "b/d: vanished"]
 }
 
 test "a crowded folder is listed whole, even a long way down" {
@@ -282,7 +289,8 @@ test "an entry is marked by the kind that it turns out to be" {
   })))
 
   FileInfo.read_names.answer_next(:ok([]))
-  expect walk(by, roomy, path => path == "", marks_folders: true) == ["a", "b/"]
+  expect walk(by, roomy, path => path == "", marks_folders: true)
+    == if kind == :folder { ["a", "a: vanished", "b/"] } else { ["a", "b/"] }
 }
 
 test "a marked folder's time of change is its own" {

@@ -44,7 +44,7 @@ for by in ["name", "age", "size"]:
         keys = [sort_key(line) for line in lines]
         assert keys == sorted(set(keys), reverse=reverse)
         assert sorted(path for _, path in keys if path in steady) == sorted(steady)
-        assert code == int(any("may have shifted" in note for note in notes)), notes
+        assert code == int(any("may have shifted" in note or "can't find" in note for note in notes)), notes
         shifted_runs += code
 stop.set()
 assert shifted_runs > 0
