@@ -872,6 +872,64 @@ test "wherever entries arrive, the listing's length is bounded by the tree that 
   expect_shifts_cover(rows, in_order(order, rows_on_disk(order)), outcome)
 }
 
+// Entries that can't be told from the old ones
+
+// After each of the first hundred passes, a second goes by and t/queue-0000 gets the next number.
+shared type Requeuer { number: Int = 0 }
+
+fn Requeuer.rename(edit self) fails io.Error {
+  top = io.Folder.open_to_edit("t")
+  (from, to) = ("queue-{@number.zero_pad(4)}", "queue-{(@number + 1).zero_pad(4)}")
+  expect FileControl.rename_new_in(top.handle, from, top.handle, to) == :done
+  @number += 1
+}
+
+Requeuer is Notes {
+  fn tell(edit self, note: Note) {
+    Notes.tell(note)
+    if note is :pass_done(estimate) and estimate.pass <= 100 {
+      sim.block_core(1s)
+      @rename() catch e { panic("the fake disk failed: {e}") }
+    }
+  }
+}
+
+test "the listing ends while a large folder keeps being renamed" {
+  for number in 0..30 { Fs.write_file("t/queue-0000/{number}", "") }
+  Fs.write_file("t/users/ann", "")
+  with Notes = Requeuer {} { expect list(Order { by: each(:name, :size) }) == :shifted }
+  expect printed_lines().size < 200 and printed_lines().any(line => line.ends_with("t/users/ann"))
+}
+
+// Shows each entry's time of last change as so many seconds off, or with none, refuses to show it.
+data WrongTimes { skew: Int? }
+
+WrongTimes is FileInfo {
+  fn stat(self, at: system.At, follow: Bool) -> FileInfo.stat {
+    seconds = @skew else return :failed(:denied)
+    answer = FileInfo.stat(at, follow)
+    :ok(found) = answer else return answer
+    changed = FileTime.from_seconds(found.changed.seconds + seconds, found.changed.subsecond_nanos)
+    :ok(unix.Metadata { ..found, changed })
+  }
+
+  forward read_names, stat_of, id_of, open_parent, read_folder, read_link_in, disk_space
+  forward get_attribute, read_attributes, check_access, has_writer_in, real_path_of, take_cause
+  forward forget_causes, are_new_files_private
+}
+
+test "the listing ends while files pour in whose times are wrong, or can't be read" {
+  for number in 0..30 { Fs.write_file("t/orders/-{number}", "") }
+  Fs.write_file("t/users/ann", "")
+  with Notes = Arrivals { folder: "t/orders" } {
+    with FileInfo = WrongTimes { skew: each(none, 3600, -3600) } {
+      expect list(Order { by: :name }) == :shifted
+    }
+  }
+
+  expect printed_lines().size < 200 and printed_lines().last() == "t/users/ann"
+}
+
 // The total
 
 // With their tags, a batch holds seven keys.
