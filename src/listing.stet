@@ -127,6 +127,7 @@ pub fn print_tree(
 
 fn Listing.print_in_passes(edit self) {
   proved require @batch.window.from.size == 0 and @batch.offered.size == 0
+  proved require @printer.count == 0
 
   // Each window begins exactly where the one before it ended.
   claim before Batch.start(batch, window) { batch.window.until == window.from }
@@ -135,6 +136,9 @@ fn Listing.print_in_passes(edit self) {
   claim if succeeds {
     every key in @owed { @has_printed(key) }
   }
+
+  // Whatever the tree and the clocks do, the first pass and the allowance bound the listing.
+  claim @printer.count <= 5 * @survey.count + 3 * @batch.keys.key_room
 
   claim if has_met_problem() { not @problems.is_empty() }
   claim (@total is none) == (old @total is none)

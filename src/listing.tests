@@ -930,6 +930,45 @@ test "the listing ends while files pour in whose times are wrong, or can't be re
   expect printed_lines().size < 200 and printed_lines().last() == "t/users/ann"
 }
 
+type Skew = sound | ahead | behind | unreadable
+
+test "whatever the times say, the listing's length is bounded by the tree that it began with" (
+  order: Order,
+  seed: u32,
+  naming: Naming,
+  is_queue: Bool,
+  skew: Skew,
+) {
+  if skew == :unreadable and order.by != :name { return }  // Nothing would be listed.
+
+  var rng = random.new(seed)
+  make_tree(edit rng, 10)
+  for number in 0..rng.below(20) { Fs.write_file("t/queue-0000/{number}", "x") }
+  folder = random_folder(edit rng)
+  for path in [folder, "t/queue-0000"] { io.make_folders(system.any_path(path)) }
+  before = rows_on_disk(order)
+
+  seconds: Int? = match skew {
+    :sound => 0
+    :ahead => 3600
+    :behind => -3600
+    :unreadable => none
+  }
+
+  outcome = with FileInfo = WrongTimes { skew: seconds } {
+    if each(false, true) {
+      with Notes = Arrivals { folder, naming, is_queue } { list(order) }
+    } else {
+      with Notes = Requeuer {} { list(order) }
+    }
+  }
+
+  rows = printed_rows(order)
+  expect rows.size <= 5 * before.size + 3 * 10
+  expect rows == in_order(order, rows)
+  expect_shifts_cover(rows, in_order(order, rows_on_disk(order)), outcome)
+}
+
 // The total
 
 // With their tags, a batch holds seven keys.
