@@ -30,7 +30,7 @@ These hold with any choices, for the chosen entries.
 - The last pass can't see a change that's made behind it, or one that was undone before it came.
 - A folder that the last pass can't find may have been moved, removed or replaced by something that isn't a folder, and may be the listed one. On a disk that doesn't report kinds, any name that it can't find is taken for a folder's.
 - A new entry may go unlisted if its place has been passed, if its branch is skipped, or if it sorts after all that the first pass found. Its range is then reported.
-- Once twice as many lines are printed as the first pass found entries, the listing says that entries arrive too fast, and catches up: it leaves out what was made or changed since the first pass, and reports those ranges. It goes by each entry's time of last change (ctime), so a write, a chmod or a new name inside a folder counts, and the disk's clock has to agree with this machine's. A time that's still in the future doesn't, so a flood on a disk whose clock runs ahead can still keep the listing going, and an entry whose stamp comes due during the run is taken for changed.
+- Once twice as many lines are printed as the first pass found entries, the listing says that entries arrive too fast, and catches up: it leaves out what was made or changed since the first pass began, and reports those ranges. It goes by each entry's time of last change (ctime), so a write, a chmod or a new name inside a folder counts, and the disk's clock has to agree with this machine's. A time that's still in the future doesn't, so a flood on a disk whose clock runs ahead can still keep the listing going, and an entry whose stamp comes due during the run is taken for changed.
 - A folder's change is reported when it's next read, if it has a summary. Each pass names ten folders and counts the rest. A listing by name notices only names, and one by age or size notices that too.
 - The listing is checked in at most 256 ranges, and neighbors that have shifted are reported as one.
 - A folder that can't be read is listed, but what's in it isn't. One that can be read but not searched gives its entries to a listing by name, and none whose age or size is needed, for the order, a choice or the total. The listed folder itself has to allow both, or the exit code is 2.

@@ -94,7 +94,7 @@ The last pass takes time, so these moves can still go unseen. The first four can
 - An entry moves once the last pass has read it, or moves back before that.
 
 ### Entries that keep arriving
-If entries arrive so fast that they double the listing, it says so, and from then on leaves out what's new or changed since the first pass. A new hard link to a file counts as a change to it. The last pass names those ranges.
+If entries arrive so fast that they double the listing, it says so, and from then on leaves out what's new or changed since the first pass began. A new hard link to a file counts as a change to it. The last pass names those ranges.
 
 ## What's proved, and what isn't
 Below, the entries are the chosen ones. A *window* is the stretch of the order that one pass lists, a *batch* holds that pass's entries, and a *key* is the bytes that an entry is sorted by.

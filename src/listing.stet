@@ -32,7 +32,7 @@ pub data Report { outcome: Outcome, total: Total? }
 const max_folders_named = 10
 
 // What a pass is for. The first one lists a batch as it surveys. One that catches up lists a batch
-// too, but leaves out what has been made or changed since the survey.
+// too, but leaves out what has been made or changed since the survey began.
 table Purpose | may_skip: Bool {
   survey      | false
   list        | true
@@ -56,9 +56,7 @@ type Listing {
   key: List<u8> = [],          // the current entry's
   tag: List<u8> = [],          // its room, if there's a total
   total: Total?,               // of the lines printed so far, if it's wanted
-
-  // When the first pass ended.
-  surveyed_at: FileTime = FileTime.from_seconds(0),
+  started_at: FileTime,
 
   // The keys that the first pass found, less any that weren't offered again by the pass for their
   // window. On a still tree, that's all of them.
@@ -115,6 +113,7 @@ pub fn print_tree(
     progress: Progress.new(),
     seed: Random.bytes(8).load_le64(0),
     total: if wants_total { Total {} } else { none },
+    started_at: FileTime.of(Clock.now()),
 
     // This comes last, since the runtime may round up to huge pages once it has given out 32 MiB.
     batch: Batch.new(budget.batch, if wants_total { room.tag_size } else { 0 }),
@@ -146,7 +145,6 @@ fn Listing.print_in_passes(edit self) {
   @walk(:survey)
   @owed = proof_only(@batch.offered)
   @survey.finish()
-  @surveyed_at = FileTime.of(Clock.now())
   @end_pass()
 
   var purpose = Purpose.list
@@ -282,10 +280,10 @@ fn Listing.visit_entry(edit self, rank: Rank, room: Room?, purpose: Purpose) {
   }
 }
 
-// Whether the current entry is known to have been made or changed since the survey. A time in the
-// future only shows that a clock is wrong.
+// Whether the current entry is known to have been made or changed since the survey began. A time
+// in the future only shows that a clock is wrong.
 fn Listing.is_latecomer(self) -> Bool {
-  @walker.changed_at() is some(time) and @surveyed_at < time <= FileTime.of(Clock.now())
+  @walker.changed_at() is some(time) and @started_at < time <= FileTime.of(Clock.now())
 }
 
 fn Listing.visit_folder(edit self, purpose: Purpose) {

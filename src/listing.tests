@@ -852,6 +852,37 @@ test "a file that was stamped by a fast clock isn't taken for a new one" {
   expect printed_lines().last() == "t/users/ann"
 }
 
+// Adds many files to the top just after the first pass has read its names.
+shared type EarlyFlood { is_over: Bool = false }
+
+EarlyFlood is FileInfo {
+  fn read_names(edit self, folder: system.OpenFile, start: Bool) -> FileInfo.read_names {
+    answer = FileInfo.read_names(folder, start)
+    if answer is :ok([]) and not @is_over {
+      @is_over = true
+      sim.block_core(1s)
+      for number in 0..300 { Fs.write_file("t/{number % 30}-{number}", "") }
+      sim.block_core(1s)
+    }
+
+    answer
+  }
+
+  forward stat, stat_of, id_of, open_parent, read_folder, read_link_in, disk_space, get_attribute
+  forward read_attributes, check_access, has_writer_in, real_path_of, take_cause, forget_causes
+  forward are_new_files_private
+}
+
+test "catching up also leaves out what was made behind the first pass, and nothing older" {
+  for number in 0..30 { Fs.write_file("t/{number}", "") }
+  order = Order { by: :name }
+  before = rows_on_disk(order)
+  with FileInfo = EarlyFlood {} { expect list(order) == :shifted }
+
+  rows = printed_rows(order)
+  expect rows.size <= 3 * 30 + 10 and before.all(row => rows.has(row))
+}
+
 test "wherever entries arrive, the listing's length is bounded by the tree that it began with" (
   order: Order,
   seed: u32,
