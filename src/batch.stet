@@ -17,8 +17,19 @@ pub fn Window.has(self, key: [u8]) -> Bool {
   key >= @from[..] and not (@until is some(end) and key >= end[..])
 }
 
+// The very next key, which no entry has.
+pub fn key_after(key: [u8]) -> List<u8> {
+  claim result > key
+
+  concat([key, [0]])
+}
+
+// Which end of its window a batch keeps, if it can't hold it all.
+pub type End = first | last
+
 pub type Batch {
   pub readonly window: Window,
+  pub readonly keeps: End = :first,
   pub readonly keys: KeyList,
   pub readonly offered: ProofOnly<List<List<u8>>> = proof_only([]),  // since `start`
   offered_with_tags: ProofOnly<List<List<u8>>> = proof_only([]),
@@ -42,22 +53,31 @@ const probe_count = 255
 
 // `memory` has to hold any two of the keys that will be offered, with their tags.
 pub fn Batch.new(memory: key_list.Memory, tag_size: u8 = 0) -> Batch {
-  claim result.window == Window {} and result.offered.size == 0
+  claim result.window == Window {} and result.offered.size == 0 and result.keeps == :first
 
   Batch { window: Window {}, keys: KeyList.new(memory, tag_size) }
 }
 
-pub fn Batch.start(edit self, take window: Window) {
-  claim @window == old window and @offered.size == 0
+// Whether the window is as it was, or has been narrowed at just the end that isn't kept.
+pub spec fn Batch.is_narrowed_from(self, earlier: Batch) -> Bool {
+  @keeps == earlier.keeps and match @keeps {
+    :first => @window.from == earlier.window.from
+    :last => @window.from >= earlier.window.from and @window.until == earlier.window.until
+  }
+}
+
+pub fn Batch.start(edit self, take window: Window, keeps: End = :first) {
+  claim @window == old window and @offered.size == 0 and @keeps == keeps
 
   @window = window
+  @keeps = keeps
   @offered = proof_only([])
   @offered_with_tags = proof_only([])
   @keys.clear()
 }
 
 pub fn Batch.offer(edit self, key: [u8], tag: [u8] = []) {
-  claim @offered == old @offered + [key] and @window.from == old @window.from
+  claim @offered == old @offered + [key] and @is_narrowed_from(old self)
 
   while @window.has(key) {
     if @keys.has_room_for(key) {
@@ -72,18 +92,27 @@ pub fn Batch.offer(edit self, key: [u8], tag: [u8] = []) {
   @offered_with_tags = proof_only(@offered_with_tags + [key + tag])
 }
 
-// Leaves about the last eighth of the keys for a later pass. It drops at least one, and if they're
-// all different it keeps at least one, so that every pass gets somewhere.
+// Drops about an eighth of the keys, from the end that isn't kept. It drops at least one, and if
+// they're all different it keeps at least one, so that every pass gets somewhere.
 fn Batch.narrow(edit self) {
   require @keys.count() >= 2
-  claim @offered == old @offered and @window.from == old @window.from
+  claim @offered == old @offered and @is_narrowed_from(old self)
 
   count = min(@keys.count(), probe_count)
   var probes = List.filled_by(count, index => @keys.key(index * @keys.count() / count))
   probes.sort()
-  cut = copy probes[count * 7 / 8]
-  @keys.retain((_, key) => key < cut[..])
-  @window.until = cut
+  match @keeps {
+    :first => {
+      cut = copy probes[count * 7 / 8]
+      @keys.retain((_, key) => key < cut[..])
+      @window.until = cut
+    }
+    :last => {
+      cut = key_after(probes[count / 8])
+      @keys.retain((_, key) => key >= cut[..])
+      @window.from = cut
+    }
+  }
 }
 
 // Call this when the pass is over. A key that was offered twice is still there twice.
