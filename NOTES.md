@@ -9,9 +9,9 @@ These hold with any choices, for the chosen entries.
 2. It never creates or changes a file.
 3. If the tree holds still, I get exactly what a full sort would give, however many entries tie.
 4. However the tree changes, the listing never goes backward or repeats a line.
-5. An entry that stays as it is for the whole run is listed exactly once, whatever happens around it.
+5. An entry that stays as it is for the whole run is listed exactly once, whatever happens around it, unless old entries can't be told from new and rule 7 needs it given up. An ordinary flood of new files loses none.
 6. If part of the listing no longer matches the tree, or something couldn't be read, I'm told, and the exit code isn't 0.
-7. The listing ends, even if entries keep arriving faster than it's read.
+7. The listing ends, even if entries keep arriving faster than it's read. Whatever the clock, its length has a bound that depends only on the allowance and what the first pass found. If it gives anything up, I'm told, and the exit code isn't 0.
 8. Nothing is listed that missed a choice when it was read, or that's below an excluded folder. I hand this listing to `rm`.
 9. If the tree holds still, I get exactly the full listing less the unchosen lines, and the total is exactly that of my lines.
 10. With `--slash`, every folder's line ends in a slash, and no other line does.
@@ -30,7 +30,8 @@ These hold with any choices, for the chosen entries.
 - The last pass can't see a change that's made behind it, or one that was undone before it came.
 - A folder that the last pass can't find may have been moved, removed or replaced by something that isn't a folder, and may be the listed one. On a disk that doesn't report kinds, any name that it can't find is taken for a folder's.
 - A new entry may go unlisted if its place has been passed, if its branch is skipped, or if it sorts after all that the first pass found. Its range is then reported.
-- Once twice as many lines are printed as the first pass found entries, the listing says that entries arrive too fast, and catches up: it leaves out what was made or changed since the first pass began, and reports those ranges. It goes by each entry's time of last change (ctime), so a write, a chmod or a new name inside a folder counts, and the disk's clock has to agree with this machine's. A time that's still in the future doesn't, so a flood on a disk whose clock runs ahead can still keep the listing going, and an entry whose stamp comes due during the run is taken for changed.
+- Once twice as many lines are printed as the first pass found entries, the listing says that entries arrive too fast, and catches up: it leaves out what was made or changed since the first pass began, and reports those ranges. It goes by each entry's time of last change (ctime), so a write, a chmod, a new hard link or a new name inside a folder counts, and the disk's clock has to agree with this machine's. A time that can't be read or is still in the future doesn't count, and an entry whose stamp comes due during the run is taken for changed.
+- README.md's bound holds for a single large change too. If a tree many times the size is moved in during the run, some of it may be given up.
 - A folder's change is reported when it's next read, if it has a summary. Each pass names ten folders and counts the rest. A listing by name notices only names, and one by age or size notices that too.
 - The listing is checked in at most 256 ranges, and neighbors that have shifted are reported as one.
 - A folder that can't be read is listed, but what's in it isn't. One that can be read but not searched gives its entries to a listing by name, and none whose age or size is needed, for the order, a choice or the total. The listed folder itself has to allow both, or the exit code is 2.

@@ -24,7 +24,7 @@ Progress and changes go to standard error:
 | Exit code | Meaning |
 |-|-|
 | 0 | The listing matched the tree when it was checked at the end. |
-| 1 | It's in order, but the ranges that were named may have shifted, or the last pass couldn't find a folder. |
+| 1 | It's in order, but the ranges that were named may have shifted or were given up, or the last pass couldn't find a folder. |
 | 2 | An option is wrong, the choices don't fit in the allowance, or the folder can't be opened. |
 | 3 | Something couldn't be read, and is left out. |
 | 4 | The listing or the total couldn't be written. It's 141 if its reader went away. Losing any other note changes no exit code. |
@@ -94,7 +94,15 @@ The last pass takes time, so these moves can still go unseen. The first four can
 - An entry moves once the last pass has read it, or moves back before that.
 
 ### Entries that keep arriving
-If entries arrive so fast that they double the listing, it says so, and from then on leaves out what's new or changed since the first pass began. A new hard link to a file counts as a change to it. The last pass names those ranges.
+If entries arrive so fast that they double the listing, it says so, and from then on leaves out what's new or changed since the first pass began. A new hard link to a file counts as a change to it. The last pass names those ranges. That's called catching up. With a sound clock it loses no unchanged entry, and is enough for an ordinary flood.
+
+But new entries can pass for old ones, if their folder was renamed or can't be searched, or the disk's clock is wrong. So there's a rule that needs no clock. Say that the first pass found N entries, and that a batch has room for B, which is about 7,000 at 2M, 310,000 at 16M, and never more than one for each 40 bytes of the allowance.
+
+> The listing may have 3N + B lines, and two more for each of the N entries that it has got past. Whenever it has more, it skips ahead to where it may have that many, and **gives up all but the last batch on the way**, changed or not.
+
+So **no listing has more than 5N + 3B lines.** It goes by the first pass's sample to tell how far it has got. An ordinary flood stays within 3N + B, and never meets the rule. If anything is given up, the exit code is 1 or 3, and it says so each time, even with `--quiet`:
+
+    noroom: pass 24: so that the listing can end, it gave up the entries from shop/queue-16/0412.json to shop/queue-16/9370.json
 
 ## What's proved, and what isn't
 Below, the entries are the chosen ones. A *window* is the stretch of the order that one pass lists, a *batch* holds that pass's entries, and a *key* is the bytes that an entry is sorted by.

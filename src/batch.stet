@@ -24,6 +24,13 @@ pub fn key_after(key: [u8]) -> List<u8> {
   concat([key, [0]])
 }
 
+// The reverse of `key_after`.
+pub fn key_before(after: [u8]) -> [u8] {
+  require after.last() == 0
+
+  after[..after.size - 1]
+}
+
 // Which end of its window a batch keeps, if it can't hold it all.
 pub type End = first | last
 

@@ -57,9 +57,10 @@ type Listing {
   tag: List<u8> = [],          // its room, if there's a total
   total: Total?,               // of the lines printed so far, if it's wanted
   started_at: FileTime,
+  has_given_up: Bool = false,
 
   // The keys that the first pass found, less any that weren't offered again by the pass for their
-  // window. On a still tree, that's all of them.
+  // window, or that were given up. On a still tree, that's all of them.
   owed: ProofOnly<List<List<u8>>> = proof_only([]),
 }
 
@@ -90,9 +91,10 @@ pub fn print_tree(
   wants_total: Bool = false,
   marks_folders: Bool = false,
 ) -> Report {
-  // The exit code is never 0 if any walk left something out, or a shifted range was named.
+  // The exit code is never 0 if any walk left something out, or a range was named or given up.
   claim if succeeds and result.outcome.exit_code == 0 { not has_met_problem() }
   claim if succeeds and result.outcome.exit_code == 0 { Listing.tell_shift never called }
+  claim if succeeds and result.outcome.exit_code == 0 { Listing.give_up never called }
   claim if succeeds and wants_total { result.total is not none }
 
   var listing = Listing {
@@ -126,7 +128,7 @@ pub fn print_tree(
 
 fn Listing.print_in_passes(edit self) {
   proved require @batch.window.from.size == 0 and @batch.offered.size == 0
-  proved require @printer.count == 0
+  proved require @printer.count == 0 and @batch.keeps == :first
 
   // Each window begins exactly where the one before it ended.
   claim before Batch.start(batch, window) { batch.window.until == window.from }
@@ -140,6 +142,7 @@ fn Listing.print_in_passes(edit self) {
   claim @printer.count <= 5 * @survey.count + 3 * @batch.keys.key_room
 
   claim if has_met_problem() { not @problems.is_empty() }
+  claim if Listing.give_up called { @has_given_up }
   claim (@total is none) == (old @total is none)
 
   @walk(:survey)
@@ -149,8 +152,12 @@ fn Listing.print_in_passes(edit self) {
 
   var purpose = Purpose.list
   while @next_window() is some(window) {
-    invariant @is_up_to_date() and @has_surveyed(@owed)
+    invariant purpose != :survey and @is_up_to_date() and @has_surveyed(@owed)
     invariant (@total is none) == (old @total is none)
+    invariant if Listing.give_up called { @has_given_up }
+    invariant @printer.count <= 5 * @survey.count + 3 * @batch.keys.key_room
+    invariant @printer.count <= 5 * @survey.count + 2 * @batch.keys.key_room
+      or @batch.window.ends_after(@survey.last_key)
 
     @estimate_rest(window.from)
     if purpose == :list and @is_outrun() {
@@ -158,8 +165,7 @@ fn Listing.print_in_passes(edit self) {
       purpose = :catch_up
     }
 
-    @batch.start(window)
-    @walk(purpose)
+    @fill_batch(window, purpose)
     @end_pass()
   }
 }
@@ -170,6 +176,7 @@ fn Listing.end_pass(edit self) {
   }
 
   claim if succeeds { @is_up_to_date() }
+  claim @printer.count <= old @printer.count + @batch.keys.key_room
   claim (@total is none) == (old @total is none)
 
   // A key only stops being owed if the pass for its window didn't offer it.
@@ -189,7 +196,7 @@ fn Listing.end_pass(edit self) {
 // Returns none when the listing is done.
 fn Listing.next_window(self) -> Window? {
   claim if result is some(window) {
-    @batch.window.until == window.from
+    @batch.window.until == window.from and window.from <= @survey.last_key
   } else {
     @batch.window.ends_after(@survey.last_key)
   }
@@ -205,12 +212,65 @@ fn Listing.next_window(self) -> Window? {
 // end.
 fn Listing.is_outrun(self) -> Bool { @printer.count > 2 * @survey.count }
 
+// How far the listing has to have come, for the lines that it has printed. Catching up begins
+// within two lines for each surveyed entry and a batch, and the unchanged entries can add only one
+// more for each. Any lines beyond those are of new entries that pass for old, and every two of them
+// have to take the listing past one surveyed entry.
+fn Listing.place_due(self) -> List<u8> {
+  claim if @printer.count > 5 * @survey.count + @batch.keys.key_room { result > @survey.last_key }
+
+  excess = @printer.count - (3 * @survey.count + @batch.keys.key_room)
+  @survey.place_after(excess.ceil_div(2))
+}
+
+// Walks the tree for the planned window, unless the listing is due to be further on. Then it skips
+// ahead, by giving up all but the last batch before that place. What held it up is at the start of
+// that stretch, and the entries that were waiting come after.
+fn Listing.fill_batch(edit self, planned: Window, purpose: Purpose) {
+  proved require purpose != :survey and planned.from <= @survey.last_key
+  claim identical(@survey, old @survey) and @batch.keys.key_room == old @batch.keys.key_room
+  claim if @printer.count > 5 * @survey.count + @batch.keys.key_room {
+    @batch.window.ends_after(@survey.last_key)
+  }
+
+  claim every key in @owed {
+    (old @owed).has(key) and (key < planned.from or key >= @batch.window.from)
+  }
+
+  // Nothing is given up at a length that the unchanged entries could account for.
+  claim if Listing.give_up called { @printer.count > 3 * @survey.count + @batch.keys.key_room }
+  claim if Listing.give_up called or old @has_given_up { @has_given_up }
+  claim if has_met_problem() or not (old @problems).is_empty() { not @problems.is_empty() }
+
+  due = @place_due()
+  if planned.from < due {
+    @batch.start(Window { from: planned.from, until: due }, keeps: :last)
+  } else {
+    @batch.start(planned)
+  }
+
+  @walk(purpose)
+  if @batch.window.from != planned.from { @give_up(planned.from) }
+}
+
+// Gives up the keys from `first` to the start of the batch's window.
+fn Listing.give_up(edit self, first: [u8]) {
+  claim @has_given_up
+  claim @owed == (old @owed).filter(key => not (first <= key < @batch.window.from))
+
+  @has_given_up = true
+  @owed = proof_only(@owed.filter(key => not (first <= key < @batch.window.from)))
+  last = batch.key_before(@batch.window.from)
+  Notes.tell(:gave_up(@progress.pass, @format.key_text(first), @format.key_text(last)))
+}
+
 fn Listing.estimate_rest(edit self, from: [u8]) {
   @progress.end_pass(@printer.count, @survey.count, @survey.passes_from(from, @batch.keys))
 }
 
 fn Listing.walk(edit self, purpose: Purpose) {
-  claim @batch.window.from == old @batch.window.from and @survey.last_key >= old @survey.last_key
+  claim @batch.is_narrowed_from(old @batch) and @survey.last_key >= old @survey.last_key
+  claim if purpose != :survey { identical(@survey, old @survey) }
   claim if purpose == :survey and (old self).has_surveyed(old @batch.offered) {
     @has_surveyed(@batch.offered)
   }
@@ -222,9 +282,9 @@ fn Listing.walk(edit self, purpose: Purpose) {
   @folders_changed = 0
   @walker.start()
   while @walker.next() is some(step) {
-    // No step moves the window's start, or takes back what the survey has seen.
-    invariant @batch.window.from == old @batch.window.from
-      and @survey.last_key >= old @survey.last_key
+    // No step moves the end of the window that's kept, or takes back what the survey has seen.
+    invariant @batch.is_narrowed_from(old @batch) and @survey.last_key >= old @survey.last_key
+    invariant if purpose != :survey { identical(@survey, old @survey) }
 
     // The first pass surveys each key that it offers.
     invariant if purpose == :survey and (old self).has_surveyed(old @batch.offered) {
@@ -262,6 +322,7 @@ fn Listing.visit_entry(edit self, rank: Rank, room: Room?, purpose: Purpose) {
     or purpose == :check
     or (purpose == :catch_up and Listing.is_latecomer returned true)
   claim @key < @batch.window.from or @branches.has_noted(@key)
+  claim @batch.is_narrowed_from(old @batch)
 
   @format.order.write_key(rank, @walker.path, edit @key)
   @tag.clear()
@@ -309,6 +370,7 @@ fn Listing.tell_vanished(edit self) {
 
 fn Listing.print_batch(edit self) {
   claim @batch.window == old @batch.window and @batch.offered == old @batch.offered
+  claim @printer.count <= old @printer.count + @batch.keys.key_room
   claim (@total is none) == (old @total is none)
 
   // It adds the keys that were offered and are in the window, and no others.
@@ -341,7 +403,7 @@ fn Listing.print_batch(edit self) {
 fn Listing.check(edit self) -> Outcome {
   claim if has_met_problem() or not (old @problems).is_empty() { result == :incomplete }
   claim if result == :exact { Listing.tell_shift never called }
-  claim if result == :exact { not has_met_vanished() }
+  claim if result == :exact { not has_met_vanished() and not old @has_given_up }
 
   shows_progress = @progress.pass > 1  // A small listing with nothing wrong is silent.
   if shows_progress { Notes.tell(:checking(@progress.pass, @printer.count)) }
@@ -353,7 +415,7 @@ fn Listing.check(edit self) -> Outcome {
   @ledger.each_shift(shift => @tell_shift(shift))
 
   if not @problems.is_empty() { return :incomplete }
-  if @ledger.has_shifts() or @folders_vanished > 0 { return :shifted }
+  if @ledger.has_shifts() or @folders_vanished > 0 or @has_given_up { return :shifted }
   if shows_progress { Notes.tell(:nothing_shifted) }
   :exact
 }

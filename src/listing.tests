@@ -123,13 +123,13 @@ fn in_order(order: Order, rows: [Row]) -> List<Row> {
   if order.is_reversed { rows.sorted().reversed() } else { rows.sorted() }
 }
 
-fn printed_rows(order: Order) -> List<Row> {
-  printed_lines().map(line => {
-    (rank, some(path)) = line.cut('\t') else return (0, line)
-    if order.by == :size { return (rank.to_int() else panic("a bad size"), copy path) }
-    (seconds, nanos) = time.Timestamp.parse(rank).to_parts()
-    (seconds * 1_000_000_000 + nanos, copy path)
-  })
+fn printed_rows(order: Order) -> List<Row> { printed_lines().map(line => parse_row(order, line)) }
+
+fn parse_row(order: Order, line: Str) -> Row {
+  (rank, some(path)) = line.cut('\t') else return (0, line)
+  if order.by == :size { return (rank.to_int() else panic("a bad size"), copy path) }
+  (seconds, nanos) = time.Timestamp.parse(rank).to_parts()
+  (seconds * 1_000_000_000 + nanos, copy path)
 }
 
 // Random trees
@@ -900,6 +900,7 @@ test "wherever entries arrive, the listing's length is bounded by the tree that 
   expect rows.size <= 3 * before.size + arrivals_per_pass
   expect rows == in_order(order, rows)
   expect before.all(row => rows.has(row) or row.1 == folder)
+  expect not Notes.told.any(note => note is :gave_up(_, _, _))
   expect_shifts_cover(rows, in_order(order, rows_on_disk(order)), outcome)
 }
 
@@ -997,7 +998,51 @@ test "whatever the times say, the listing's length is bounded by the tree that i
   rows = printed_rows(order)
   expect rows.size <= 5 * before.size + 3 * 10
   expect rows == in_order(order, rows)
-  expect_shifts_cover(rows, in_order(order, rows_on_disk(order)), outcome)
+  after = in_order(order, rows_on_disk(order))
+  expect_shifts_cover(rows, after, outcome)
+
+  // An entry that's as it was is only missing if it's in a range that was said to be given up.
+  for row in before {
+    if rows.has(row) or not after.has(row) or row.1 == folder { continue }
+    expect Notes.told.any(
+      note => note is :gave_up(_, first, last)
+        and is_between(order, row, row_of(order, first), row_of(order, last))
+    )
+  }
+}
+
+fn is_between(order: Order, row: Row, first: Row, last: Row) -> Bool {
+  in_order(order, [first, row, last]) == [first, row, last]
+}
+
+// Reads a place as a note gives it, such as "t/a (5)".
+fn row_of(order: Order, place: Str) -> Row {
+  (path, some(rank)) = place.cut(' ') else return (0, place)
+  parse_row(order, "{rank.trim_chars(ascii_set("()"))}\t{path}")
+}
+
+test "giving up spares what comes before and after each flood" {
+  for number in 0..30 {
+    for folder in ["a", "b-orders", "c", "d-orders", "e"] {
+      Fs.write_file("t/{folder}/-{number}", "")
+    }
+  }
+
+  // With all of the keys in the sample, the listing knows just how far it has come.
+  order = Order { by: :name }
+  before = rows_on_disk(order)
+  with Notes = Arrivals { folder: "t/b-orders" } {
+    with Notes = Arrivals { folder: "t/d-orders" } {
+      with FileInfo = WrongTimes { skew: 3600 } {
+        expect list(order, Budget { ..tiny, sample: 10_000 }) == :shifted
+      }
+    }
+  }
+
+  rows = printed_rows(order)
+  expect Notes.told.any(note => note is :gave_up(_, first, _) and first.starts_with("t/b-orders/"))
+  expect Notes.told.any(note => note is :gave_up(_, first, _) and first.starts_with("t/d-orders/"))
+  expect before.all(row => rows.has(row) or row.1.contains("-orders"))
 }
 
 // The total

@@ -8,6 +8,7 @@ pub type Note =
   | reading(pass: Int, entries: Int)
   | pass_done(Estimate)
   | catching_up(pass: Int)
+  | gave_up(pass: Int, first: Text, last: Text)
   | checking(pass: Int, listed: Int)
   | nothing_shifted
   | shifted(ShiftedRange)
@@ -56,6 +57,8 @@ fn wording(note: Note) -> Text {
     :pass_done(estimate) => estimate.wording()
     :catching_up(pass) =>
       "pass {pass}: entries arrive too fast, so those made or changed since pass 1 are now left out"
+    :gave_up(pass, first, last) =>
+      "pass {pass}: so that the listing can end, it gave up the entries from {first} to {last}"
     :checking(pass, listed) => "pass {pass}: listed all {listed.with_commas()}, and now checking"
     :nothing_shifted => "the listing still matches the tree"
     :shifted(range) => range.wording()

@@ -38,6 +38,8 @@ test "the other notes say what happened, and where" {
   expect wording(:more_vanished(3, 1200)) == "pass 3: 1,200 more can't be found either"
   expect wording(:catching_up(9))
     == "pass 9: entries arrive too fast, so those made or changed since pass 1 are now left out"
+  expect wording(:gave_up(20, "t/a", "t/b"))
+    == "pass 20: so that the listing can end, it gave up the entries from t/a to t/b"
   expect wording(:reading(1, 5120)) == "pass 1: 5,120 entries read so far"
   expect wording(:reading(1, 1)) == "pass 1: 1 entry read so far"
   expect wording(:left_out("t/a", :too_deep))

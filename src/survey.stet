@@ -1,12 +1,12 @@
 // What the first pass learns about the whole tree, and the windows that are planned from it.
 //
 // A plan is only an estimate. A window that's too wide gets narrowed by the batch, and one that's
-// too narrow costs a pass, so a bad sample can slow a listing but can't change it.
-import ./batch { Window }
+// too narrow costs a pass, so a bad sample can slow a still tree's listing but can't change it.
+import ./batch { Window, key_after }
 import ./key_list { KeyList }
 
 pub type Survey {
-  pub readonly count: Int = 0,
+  pub readonly count: Size = 0,
   pub readonly last_key: List<u8> = [],
   // The keys whose hashes are below `threshold`. Unlike a reservoir, which replaces one key with
   // another, this suits keys of any length.
@@ -56,6 +56,16 @@ pub fn Survey.window_from(self, from: [u8], batch: KeyList) -> Window {
   end += (end - start).isqrt()
   if end >= @sample.count() { return Window { from } }
   Window { from, until: copy @sample.key(end) }
+}
+
+// Estimates the place in the order by which the first pass found so many entries.
+pub fn Survey.place_after(self, entries: Int) -> List<u8> {
+  claim if entries <= 0 { result.size == 0 }
+  claim if entries > @count { result > @last_key }
+
+  if entries <= 0 { return [] }
+  if entries > @count or @sample.count() == 0 { return key_after(@last_key) }
+  copy @sample.key((entries * @sample.count()).ceil_div(@count) - 1)
 }
 
 // Estimates how many passes it will take to list the keys from `from` on.

@@ -36,3 +36,17 @@ test "a planned window is never empty, however poor the sample" (
   expect survey.window_from(from, KeyList.new(100)).has(from)
   expect survey.passes_from(from, KeyList.new(100)) >= 1
 }
+
+test "a place has about as many entries before it as were asked for" {
+  keys = List.filled_by(20_000, index => copy (index * 7919 % 20_000).zero_pad(8).bytes)
+  survey = survey_of(keys, 200_000)
+  for entries in [1, 5000, 19_000, 20_000] {
+    place = survey.place_after(entries)
+    expect (keys.count(key => key <= place) - entries).abs() <= 500
+  }
+
+  expect survey.place_after(0) == []
+  for past_all in [survey.place_after(20_001), survey_of(keys, 0).place_after(1)] {
+    expect keys.all(key => key < past_all)
+  }
+}

@@ -6,6 +6,10 @@ import time
 
 PROGRAM = os.environ["PROGRAM"]
 
+# Without these two capabilities, root is bound by its own files' modes just as any owner is.
+CAPABILITIES = "-dac_override,-dac_read_search"
+UNPRIVILEGED = ["setpriv", "--bounding-set", CAPABILITIES, "--inh-caps", CAPABILITIES] if os.geteuid() == 0 else []
+
 
 def run(top, by, memory_mb, reverse=False, raw=True, wrapper=(), more=()):
     """Returns the exit code, lines and notes, after checking the peak of resident memory."""

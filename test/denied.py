@@ -2,12 +2,7 @@
 """Lists a tree with folders that can't be read, or can be read but not searched."""
 import os
 import subprocess
-from common import entries, full_sort, make_file, run
-
-# Without these two capabilities, root is bound by its own files' modes just as any owner is.
-CAPABILITIES = "-dac_override,-dac_read_search"
-UNPRIVILEGED = ["setpriv", "--bounding-set", CAPABILITIES, "--inh-caps", CAPABILITIES]
-wrapper = UNPRIVILEGED if os.geteuid() == 0 else []
+from common import UNPRIVILEGED, entries, full_sort, make_file, run
 
 MODES = {"shop/locked": 0o000, "shop/search-only": 0o100, "shop/read-only": 0o400}
 
@@ -25,7 +20,7 @@ everything, with_slashes = entries("shop"), entries("shop", slash=True)
 
 def expect_listing(by, reverse, hidden, named, more=()):
     """The paths that start with one of `hidden` are left out, and each of `named` is told once."""
-    code, lines, notes = run("shop", by, 2, reverse, wrapper=wrapper, more=more)
+    code, lines, notes = run("shop", by, 2, reverse, wrapper=UNPRIVILEGED, more=more)
     found = with_slashes if "--slash" in more else everything
     visible = [entry for entry in found if not entry[0].decode().rstrip("/").startswith(hidden)]
     assert code == 3, notes
@@ -39,7 +34,7 @@ def expect_listing(by, reverse, hidden, named, more=()):
 try:
     for folder, mode in MODES.items():
         os.chmod(folder, mode)
-    can_read = subprocess.run([*wrapper, "ls", "shop/locked"], capture_output=True).returncode == 0
+    can_read = subprocess.run([*UNPRIVILEGED, "ls", "shop/locked"], capture_output=True).returncode == 0
     assert not can_read, "modes have to bind this test"
 
     unreadable = ["shop/locked", "shop/search-only"]
@@ -58,12 +53,12 @@ try:
 
     # An unreadable folder only goes unmentioned if it's excluded, and not if it's merely unchosen.
     excluded = ["--exclude", "locked", "--exclude", "*-only"]
-    assert run("shop", "size", 2, wrapper=wrapper, more=[*excluded, "--name", "file"]) == (0, [], [])
-    code, lines, notes = run("shop", "name", 2, wrapper=wrapper, more=["--name", "none", "--total"])
+    assert run("shop", "size", 2, wrapper=UNPRIVILEGED, more=[*excluded, "--name", "file"]) == (0, [], [])
+    code, lines, notes = run("shop", "name", 2, wrapper=UNPRIVILEGED, more=["--name", "none", "--total"])
     assert (code, lines, len(notes)) == (3, [], 4) and "total: 0 entries" in notes[-1], notes
 
     for top in MODES:
-        assert run(top, "name", 2, wrapper=wrapper) == (2, [], [f'noroom: "{top}": access is denied'])
+        assert run(top, "name", 2, wrapper=UNPRIVILEGED) == (2, [], [f'noroom: "{top}": access is denied'])
 finally:
     for folder in MODES:
         os.chmod(folder, 0o700)
