@@ -301,3 +301,59 @@ test "the lines are sorted with their slashes, as comm needs" with scenarios {
     expect_listing("shop --slash -r", ["shop/b", "shop/a/x", "shop/a/", "shop/a.txt"])
   })
 }
+
+// Still trees, in which nothing vanishes or is given up
+
+const market: List<(Text, Int)> = [
+  ("s/queue-0/1.json", 3),
+  ("s/queue-0/2.json", 1),
+  ("s/shop-1/a.jpg", 2),
+  ("s/shop-1/thumbs/a.jpg", 1),
+  ("s/users/ann", 5),
+]
+
+test "folders that aren't chosen, or are excluded, aren't taken for missing" with scenarios {
+  with_files(market, () => {
+    expect_listing("s --type file --by size", [
+      "1\ts/queue-0/2.json",
+      "1\ts/shop-1/thumbs/a.jpg",
+      "2\ts/shop-1/a.jpg",
+      "3\ts/queue-0/1.json",
+      "5\ts/users/ann",
+    ])
+    expect_listing("s --slash --by size --type file --reverse --smaller-than 2", [
+      "1\ts/shop-1/thumbs/a.jpg", "1\ts/queue-0/2.json",
+    ])
+    expect run_command("s --type file --exclude 'queue-*' --quiet --null")
+      == CommandResult { stdout: "s/shop-1/a.jpg\u{0}s/shop-1/thumbs/a.jpg\u{0}s/users/ann\u{0}" }
+  })
+}
+
+test "a total that's written leaves the exit code at 0" with scenarios {
+  with_files(market, () => {
+    expect run_command("s --type file --larger-than 1M --total")
+      == CommandResult { stderr: "noroom: total: 0 entries, 0 bytes long, 0 bytes on disk\n" }
+
+    one = run_command("s --name 2.json --total --quiet")
+    expect one.exit_code == 0 and one.stdout == "s/queue-0/2.json\n"
+    expect one.stderr.starts_with("noroom: total: 1 entry, 1 byte long, ")
+  })
+}
+
+test "a listing that takes two writes loses nothing between them" with scenarios {
+  paths = List.filled_by(21, number => "t/{number.zero_pad(2)}{"x".repeat(200)}")
+  with_files(paths.map(path => (copy path, 0)), () => {
+    expect run_command("t --null")
+      == CommandResult { stdout: paths.map(path => "{path}\u{0}").join("") }
+  })
+}
+
+test "lines of 4,096 and 4,097 bytes come whole, and in their places" with scenarios {
+  folder = "t{"/{`\`.repeat(250)}".repeat(8)}"
+  paths: List<Text> = ["t/A", "{folder}/{"a".repeat(85)}", "{folder}/{"b".repeat(86)}", "t/z"]
+  lines = paths.map(path => "{path.replace(`\`, `\\`)}\n")
+  expect lines.map(line => line.size) == [4, 4096, 4097, 4]
+  with_files(paths.map(path => (copy path, 0)), () => {
+    expect run_command("t --type file") == CommandResult { stdout: lines.join("") }
+  })
+}
