@@ -107,7 +107,7 @@ So **no listing has more than 5N + 3B lines.** It goes by the first pass's sampl
 ## What's proved, and what isn't
 Below, the entries are the chosen ones. A *window* is the stretch of the order that one pass lists, a *batch* holds that pass's entries, and a *key* is the bytes that an entry is sorted by.
 
-The proofs cover single steps, and not a whole run. For every rule, these parts are **only tested:**
+Most proofs cover single steps, and not a whole run. For every rule, these parts are **only tested:**
 - **Options:** that each one is read correctly and takes effect, including patterns, sizes and times.
 - **Reading the tree:** that every entry is found; that its kind, size, time and blocks are its own, and not those of a link's target; and that whatever can't be read is reported and left out.
 - **Joining the steps:** that each pass takes the proved steps in the right order, for just the entries that it read.
@@ -120,13 +120,20 @@ The compiler checks that the program only reads files, and runs no other program
 **Proved:**
 - Keys compare just as their entries do, in all six orders, and each gives its entry back. That assumes that a path has no zero byte, and that a key is made from the age or size that the order asks for (src/order.stet).
 - A batch holds every key that it was given and that's in its window, and no other, however often the window narrows. Sorting it loses and alters none (src/batch.stet, src/key_list.stet).
-- Each window begins where the last one ended, and a pass prints only what it found. If the listing finishes, it has printed all that the first pass found, except what a later pass didn't find again, or left out while catching up with new entries (src/listing.stet).
+- Each window begins where the last one ended, and a pass prints only what it found. If the listing finishes, it has printed all that the first pass found, except what a later pass didn't find again, left out while catching up with new entries, or gave up (src/listing.stet).
 - A branch is skipped only if its summary shows that it has nothing in the window. No step in making a summary forgets an entry that's still to be listed (src/span.stet, src/branches.stet).
 
 **Only tested:** that sorting a batch puts it in order. Whole listings are compared with a plain sort, on random trees with a tiny batch and on real ones of up to two million files (slow/millions.sh).
 
 ### On a changing tree, it lists what stays the same, and it ends
-**Only tested:** that an entry that doesn't change is listed once while others change around it; that the listing ends, however fast new entries are made; and that catching up leaves out only new or changed entries. It's known not to end while a large folder keeps being renamed (REVIEWS.md).
+**Proved:** whatever the tree and the clocks do, a listing has at most 5N + 3B lines, and nothing is given up until it has more than 3N + B (src/listing.stet).
+
+**Only tested:** that N and B are as described above; that the passes themselves come to an end; that an entry that doesn't change is listed once while others change around it, unless it's in a range that was named as given up; that catching up leaves out only new or changed entries; and that an ordinary flood stays within 3N + B. test/endless.py tries a renamed folder and one that can't be searched on a real disk. Wrong clocks are only simulated. A pass reads each folder to its end, so it relies on the system's reading to have one.
+
+### A pipe gets only whole lines
+**Proved:** each of the printer's writes has at most 4,096 bytes, unless it's a single longer line (src/printer.stet).
+
+**Only tested:** that each write ends where a line does. test/killed.py kills the program while it writes to a real pipe.
 
 ### It lists just what was chosen
 **Proved:**
@@ -141,17 +148,17 @@ The compiler checks that the program only reads files, and runs no other program
 **Only tested:** that the slash reaches the folder's line and the ends of a shifted range, and no other path; and that whole runs have the same entries, total and exit code with it as without. test/slashes.py checks that on a real disk, and gives the listings to `comm`.
 
 ### The total is that of the lines
-**Proved:** an entry's length, blocks and mark for hard links stay with it, unaltered, while it's in a batch. Adding them to the total rounds and wraps nothing (src/room.stet, src/batch.stet, src/key_list.stet).
+**Proved:** an entry's length, blocks and mark for hard links stay with it, unaltered, while it's in a batch. Adding them to the total rounds and wraps nothing (src/room.stet, src/batch.stet, src/key_list.stet). If a total was asked for, a listing only ends with 0, 1 or 3 if the last write to standard error succeeded (src/main.stet).
 
-**Only tested:** that each printed line is added once, with its own figures, and that nothing else is. test/chosen.py compares the total with `find`'s figures, also while `rm` is removing the entries.
+**Only tested:** that each printed line is added once, with its own figures, and that nothing else is; and that the last write is the total's. test/chosen.py compares the total with `find`'s figures, also while `rm` is removing the entries, and test/lost_notes.py checks the exit codes when it or other notes can't be written.
 
 ### It never goes backward or repeats a line
 This is **checked on every line as it runs:** the program would stop before it printed one out of order. Given that check, it's proved that each line's key comes after the one before. The order is that of the paths before they're escaped.
 
 ### It says when the listing can't be trusted
-**Proved:** the listing's exit code isn't 0 if any pass reported something as left out because it's unreadable or too deep, or if a range was named as shifted.
+**Proved:** the listing's exit code isn't 0 if any pass reported something as left out because it's unreadable or too deep, if a range was named as shifted or given up, or if the last pass's walk said that a folder had vanished. The walk says that, or reports a problem, for each folder whose lookup or opening fails, unless it's excluded (src/listing.stet, src/walker.stet).
 
-**Only tested:** that the named ranges cover every difference that the last pass saw, even if the listed folder itself was replaced; that the program exits with the listing's code; and progress and its estimates. On a real disk, test/shifted.py checks the ranges' lines, counts and ends, and test/denied.py checks folders that can't be read or searched.
+**Only tested:** that the named ranges cover every difference that the last pass saw, even if the listed folder itself was replaced; that the walk tries every folder that it reads, and notices one that's removed while it's open, or on a disk that doesn't report kinds; that vanished folders are named and counted; that the program exits with the listing's code; and progress and its estimates. On a real disk, test/shifted.py checks the ranges' lines, counts and ends, test/renamed.py keeps renaming a folder, and test/denied.py checks folders that can't be read or searched.
 
 Changes are noticed by 64-bit fingerprints, and summaries are found by 128 bits of a path's SHA-256, so both rely on there being no collision.
 

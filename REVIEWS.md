@@ -1,4 +1,5 @@
 # Reviews
+The three bugs below have since been fixed. README.md and NOTES.md say what holds today.
 
 ## 2027-01-09, at 6dd955d
 One bug was found, on a changing tree. No still tree was listed wrongly.
