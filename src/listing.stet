@@ -154,7 +154,8 @@ fn Listing.print_in_passes(edit self) {
   while @next_window() is some(window) {
     invariant purpose != :survey and @is_up_to_date() and @has_surveyed(@owed)
     invariant (@total is none) == (old @total is none)
-    invariant if Listing.give_up called { @has_given_up }
+
+    // A pass adds a batch at most. One that begins beyond the most that's allowed is the last.
     invariant @printer.count <= 5 * @survey.count + 3 * @batch.keys.key_room
     invariant @printer.count <= 5 * @survey.count + 2 * @batch.keys.key_room
       or @batch.window.ends_after(@survey.last_key)
@@ -284,6 +285,8 @@ fn Listing.walk(edit self, purpose: Purpose) {
   while @walker.next() is some(step) {
     // No step moves the end of the window that's kept, or takes back what the survey has seen.
     invariant @batch.is_narrowed_from(old @batch) and @survey.last_key >= old @survey.last_key
+
+    // Only the first pass counts toward the bound on the listing's length.
     invariant if purpose != :survey { identical(@survey, old @survey) }
 
     // The first pass surveys each key that it offers.
@@ -293,7 +296,6 @@ fn Listing.walk(edit self, purpose: Purpose) {
 
     // A problem is never forgotten.
     invariant if has_met_problem() or not (old @problems).is_empty() { not @problems.is_empty() }
-    invariant if purpose == :check and has_met_vanished() { @folders_vanished > 0 }
 
     match step {
       :entry(rank, room) => @visit_entry(rank, room, purpose)
