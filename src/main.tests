@@ -13,6 +13,15 @@ fn with_files(files: [(Text, Int)], scene: fn()) {
 // For the order: one name sorts between a folder and what's in it, and two sizes tie.
 const small_tree: List<(Text, Int)> = [("t/b", 1), ("t/a/x", 3), ("t/a.txt", 1)]
 
+// The same, with a hidden name, a capital, and a name that sorts just after what's in a folder.
+const mixed_names: List<(Text, Int)> = [
+  ("t/a/x", 3),
+  ("t/a.txt", 1),
+  ("t/a0", 1),
+  ("t/B", 2),
+  ("t/.hidden", 0),
+]
+
 // For choices: the names and sizes nearly match each other, and `keep` and `logs` are each the name
 // of both a folder and a file.
 const shop: List<(Text, Int)> = [
@@ -53,6 +62,26 @@ test "each option changes the listing as it should" with scenarios {
   })
 }
 
+test "paths keep the folder as it was written, and are ordered byte by byte" with scenarios {
+  with_files(mixed_names, () => {
+    expect_listing("./t", ["./t/.hidden", "./t/B", "./t/a", "./t/a.txt", "./t/a/x", "./t/a0"])
+  })
+}
+
+test "the short options work together, and ties are reversed too" with scenarios {
+  with_files(mixed_names, () => {
+    raw = "3\tt/a/x\u{0}2\tt/B\u{0}1\tt/a0\u{0}1\tt/a.txt\u{0}0\tt/.hidden\u{0}"
+    expect run_command("t --type file -b size -r -m 2048K -q -0") == CommandResult { stdout: raw }
+  })
+}
+
+test "control bytes are escaped, and sort as they were before that" with scenarios {
+  names = ["a\tb", "a\nb", "a\u{1b}[2J", "a b", "a\u{7f}"]
+  with_files(names.map(name => ("t/{name}", 0)), () => {
+    expect_listing("t", [`t/a\x09b`, `t/a\x0ab`, `t/a\x1b[2J`, "t/a b", `t/a\x7f`])
+  })
+}
+
 test "progress goes to standard error, unless it's quiet" with scenarios {
   // With the least memory, it takes more than one pass to list this many long names.
   with_files(List.filled_by(2500, number => ("crowd/{number.zero_pad(250)}", 0)), () => {
@@ -73,6 +102,15 @@ test "it exits with 2 if it can't start" with scenarios {
     for size in ["2047K", "lots", "99999999999999999999G"] {
       refused = run_command("t -m {size}")
       expect refused.exit_code == 2 and refused.stderr.contains("at least 2M")
+    }
+  })
+}
+
+test "it names what kept it from starting, and lists nothing" with scenarios {
+  with_files(mixed_names, () => {
+    for (arguments, cause) in [("t --memory 2047K", "--memory"), ("t/a.txt --total", "t/a.txt")] {
+      refused = run_command(arguments)
+      expect refused.exit_code == 2 and refused.stdout == "" and refused.stderr.contains(cause)
     }
   })
 }
@@ -174,6 +212,20 @@ test "patterns match bytes, and can be escaped" with scenarios {
   })
 }
 
+test "a pattern may look like an option, and a ] is plain" with scenarios {
+  with_files([("t/-rf", 0), ("t/--total/-a", 0), ("t/b]", 0), ("t/c", 0)], () => {
+    expect_listing("t --name '-*' --name '*]' --exclude --total", ["t/-rf", "t/b]"])
+  })
+}
+
+test "a size with a fraction is rounded down, and the stricter of two holds" with scenarios {
+  with_files([("t/at", 1126), ("t/over", 1127), ("t/small", 6)], () => {
+    over = run_command("t --type file --larger-than 1.1K --larger-than 5 --total")
+    expect over.exit_code == 0 and over.stdout == "t/over\n"
+    expect over.stderr.starts_with("noroom: total: 1 entry, 1,127 bytes long, ")
+  })
+}
+
 test "a bad size or time is refused by its option's name" with scenarios {
   with_files(shop, () => {
     for value in ["", "-1", "lots", "2026-02-30"] {
@@ -234,6 +286,13 @@ test "the total ends standard error, even if it's quiet or nothing is listed" wi
     expect large.stderr.starts_with("noroom: total: 1 entry, 1,025 bytes long, ")
 
     expect run_command("shop --older-than 30d --by age --total")
+      == CommandResult { stderr: "noroom: total: 0 entries, 0 bytes long, 0 bytes on disk\n" }
+  })
+}
+
+test "two kinds choose nothing, whose total is zero" with scenarios {
+  with_files(mixed_names, () => {
+    expect run_command("t --type file --type folder --total")
       == CommandResult { stderr: "noroom: total: 0 entries, 0 bytes long, 0 bytes on disk\n" }
   })
 }
