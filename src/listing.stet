@@ -81,7 +81,7 @@ spec fn Listing.has_surveyed(self, keys: [List<u8>]) -> Bool {
 spec fn has_met_problem() -> Bool { Walker.next returned some(:problem(_)) }
 spec fn has_met_vanished() -> Bool { Walker.next returned some(:vanished) }
 
-// With `marks_folders`, a folder's slash is part of its key, so that the lines are in order as
+// With `has_slashes`, a folder's slash is part of its key, so that the lines are in order as
 // they're written. Fails only if the output is lost.
 pub fn print_tree(
   take top: Path,
@@ -89,7 +89,7 @@ pub fn print_tree(
   budget: Budget,
   take choices: Choices = Choices {},
   wants_total: Bool = false,
-  marks_folders: Bool = false,
+  has_slashes: Bool = false,
 ) -> Report {
   // The exit code is never 0 if any walk left something out, or a range was named or given up.
   claim if succeeds and result.outcome.exit_code == 0 { not has_met_problem() }
@@ -104,8 +104,8 @@ pub fn print_tree(
       format.order.by,
       budget.walk,
       choices,
-      measures_room: wants_total,
-      marks_folders: marks_folders,
+      wants_total: wants_total,
+      has_slashes: has_slashes,
     ),
     survey: Survey.new(budget.sample),
     branches: Branches.new(format.order, budget.summaries, budget.walk.max_levels()),

@@ -40,7 +40,7 @@ fn list(order: Order, budget: Budget = tiny, wish: Wish = Wish {}) -> Outcome {
     Format.new(order, "t"),
     budget,
     wish.choices(),
-    marks_folders: wish.has_slashes,
+    has_slashes: wish.has_slashes,
   ).outcome
 }
 
@@ -1055,7 +1055,7 @@ fn list_with_total(order: Order, wish: Wish = Wish {}) -> Report {
     tiny,
     wish.choices(),
     wants_total: true,
-    marks_folders: wish.has_slashes,
+    has_slashes: wish.has_slashes,
   )
 }
 
@@ -1171,7 +1171,7 @@ test "slashes change no entry, problem, total or outcome" (
   report = print_tree("t", format, budget, choices, wants_total: true)
   (lines, told) = (printed_lines(), Notes.told)
 
-  expect print_tree("t", format, budget, choices, wants_total: true, marks_folders: true) == report
+  expect print_tree("t", format, budget, choices, wants_total: true, has_slashes: true) == report
   expect printed_lines()[lines.size..].map(line => copy line.trim_suffix("/")).sorted()
     == lines.sorted()
   expect problems_in(Notes.told[told.size..]) == problems_in(told)

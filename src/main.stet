@@ -131,7 +131,12 @@ fn list(take top: Path, options: Options, shares: Budget, take choices: Choices)
 
   with Notes = notes.StandardError { shows_progress: not options.is_quiet } {
     report = listing.print_tree(
-      top, format, shares, choices, options.wants_total, options.has_slashes,
+      top,
+      format,
+      shares,
+      choices,
+      wants_total: options.wants_total,
+      has_slashes: options.has_slashes,
     ) catch e {
       if e.reason is :closed { return reader_left }
       return io.report(output_lost, "noroom: the listing is incomplete: {e}")

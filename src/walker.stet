@@ -48,8 +48,8 @@ pub type Walker {
   top_size: Size = 0,  // of its full path
   by: Field,
   choices: Choices,
-  measures_room: Bool,  // whether each `:entry` has its room
-  marks_folders: Bool,  // whether the path of an `:entry` that's a folder ends in a slash
+  wants_total: Bool,  // whether each `:entry` has its room
+  has_slashes: Bool,  // whether the path of an `:entry` that's a folder ends in a slash
   limits: Limits,
   pub readonly path: List<u8>,  // below the top, which is ""
   levels: List<Level>,
@@ -80,14 +80,14 @@ pub fn Walker.new(
   by: Field,
   limits: Limits,
   take choices: Choices = Choices {},
-  measures_room: Bool = false,
-  marks_folders: Bool = false,
+  wants_total: Bool = false,
+  has_slashes: Bool = false,
 ) -> Walker {
   var path = List<u8>(), levels = List<Level>(), waiting = List<u8>()
   path.reserve_exact(limits.longest_path)
   levels.reserve_exact(limits.max_levels())
   waiting.reserve_exact(limits.waiting)
-  Walker { top, by, choices, measures_room, marks_folders, limits, path, levels, waiting }
+  Walker { top, by, choices, wants_total, has_slashes, limits, path, levels, waiting }
 }
 
 // Begins a walk, once the one before it has ended. Its first step is the `:folder` of the top.
@@ -124,9 +124,9 @@ pub fn Walker.next(edit self) -> Step? {
 
 // When the entry of the latest step was made or last changed. Unlike its age, this can't be set.
 pub fn Walker.changed_at(self) -> FileTime? {
-  unmarked = @path.strip_suffix("/") else @path[..]
-  (_, last) = unmarked.cut_last('/')
-  :ok(metadata) = @stat(last else unmarked) else return none
+  plain = @path.strip_suffix("/") else @path[..]
+  (_, last) = plain.cut_last('/')
+  :ok(metadata) = @stat(last else plain) else return none
   metadata.changed
 }
 
@@ -280,15 +280,16 @@ fn Walker.examine(edit self, entry: unix.Entry) -> Step? {
     }
   }
 
-  // An entry's path is its folder's and its name, and then one slash just if it's a marked folder.
+  // An entry's path is its folder's and its name, and then one slash just if it's a folder and
+  // slashes were asked for.
   claim every found: unix.Metadata {
     if result is some(:entry(_, _)) and agrees_with_reads(found, entry) {
       plain = path_in(old @path, entry.name)
-      @path == if old @marks_folders and found.kind == :folder { plain + ['/'] } else { plain }
+      @path == if old @has_slashes and found.kind == :folder { plain + ['/'] } else { plain }
     }
   }
 
-  // What isn't listed gets no slash, so a problem is named as it would be without marks.
+  // What isn't listed gets no slash, so a problem is named as it would be without slashes.
   claim if result is not some(:entry(_, _)) { @path == path_in(old @path, entry.name) }
 
   // An entry is only too deep if its path is too long without a slash, or its name can't wait.
@@ -312,7 +313,7 @@ fn Walker.examine(edit self, entry: unix.Entry) -> Step? {
         kind = metadata.kind
         rank = rank_of(metadata, @by)
         is_chosen = @choices.chooses(entry.name, metadata)
-        if @measures_room { room = Room.of(metadata) }
+        if @wants_total { room = Room.of(metadata) }
       }
       :failed(:missing) => return if kind is :folder | :unknown { :vanished } else { none }
       :failed(reason) => return :problem(if is_too_long { :too_deep } else { :unreadable(reason) })
@@ -331,13 +332,11 @@ fn Walker.examine(edit self, entry: unix.Entry) -> Step? {
   if not is_chosen { return :unchosen }
 
   // The slash comes last, so that it can't bear on what's chosen or what's too long.
-  if @marks_folders and kind == :folder { @path.push('/') }
+  if @has_slashes and kind == :folder { @path.push('/') }
   :entry(rank, room)
 }
 
-fn Walker.needs_metadata(self) -> Bool {
-  @by != :name or @measures_room or @choices.needs_metadata()
-}
+fn Walker.needs_metadata(self) -> Bool { @by != :name or @wants_total or @choices.needs_metadata() }
 
 // Of an entry in the folder that's being read.
 fn Walker.stat(self, name: [u8]) -> FileInfo.stat {

@@ -22,9 +22,9 @@ fn walk<E>(
   limits: Limits,
   enters: fn(Str) -> Bool fails E | io.Error,
   choices: Choices = Choices {},
-  marks_folders: Bool = false,
+  has_slashes: Bool = false,
 ) -> List<Text> {
-  var walker = Walker.new("top", by, limits, choices, marks_folders: marks_folders)
+  var walker = Walker.new("top", by, limits, choices, has_slashes: has_slashes)
   var seen = List<Text>(), depth = 0
   walker.start()
   while walker.next() is some(step) {
@@ -254,34 +254,36 @@ test "an entry is only examined if a choice needs that" {
 
 // Slashes
 
-fn marked(by: Field = :name, limits: Limits = roomy) -> List<Text> {
-  walk(by, limits, _ => true, marks_folders: true)
+fn with_slashes(by: Field = :name, limits: Limits = roomy) -> List<Text> {
+  walk(by, limits, _ => true, has_slashes: true)
 }
 
-test "each folder's entry is marked, even if it's empty, and no other is" {
+test "each folder's entry has a slash, even if it's empty, and no other has" {
   io.make_folders("top/empty")
   file_details.make_symlink("b", "top/link")
   file_details.make_pipe("top/pipe", 0o600)
-  expect marked(each(Field.all)) == ["a", "b/", "b/c", "b/d/", "b/d/e", "empty/", "link", "pipe"]
+  expect with_slashes(each(Field.all))
+    == ["a", "b/", "b/c", "b/d/", "b/d/e", "empty/", "link", "pipe"]
 }
 
-test "a folder that can't be read is marked, but its problem isn't" {
+test "a folder that can't be read has a slash, but its problem hasn't" {
   file_details.chmod("top/b/d", 0)
-  expect marked(each(Field.all)) == ["a", "b/", "b/c", "b/d/", "b/d: unreadable(access is denied)"]
+  expect with_slashes(each(Field.all))
+    == ["a", "b/", "b/c", "b/d/", "b/d: unreadable(access is denied)"]
 }
 
-test "marks need no call for each entry" {
-  expect marked().size == 5
+test "slashes need no call for each entry" {
+  expect with_slashes().size == 5
   expect FileInfo.stat never called
 }
 
-test "a mark doesn't count toward a limit" {
-  expect marked(limits: Limits { ..roomy, longest_path: 3 })
+test "a slash doesn't count toward a limit" {
+  expect with_slashes(limits: Limits { ..roomy, longest_path: 3 })
     == ["a", "b/", "b/c", "b/d/", "b/d/e: too_deep"]
-  expect marked(limits: Limits { ..roomy, waiting: 2 }) == marked()
+  expect with_slashes(limits: Limits { ..roomy, waiting: 2 }) == with_slashes()
 }
 
-test "an entry is marked by the kind that it turns out to be" {
+test "an entry gets its slash by the kind that it turns out to be" {
   (by, kind) = each((Field.name, system.FileKind.unknown), (:size, :file), (:size, :folder))
   FileInfo.read_names.answer_next(:ok(["a", "b"].map(name => unix.Entry {
     name: copy name.bytes,
@@ -289,12 +291,12 @@ test "an entry is marked by the kind that it turns out to be" {
   })))
 
   FileInfo.read_names.answer_next(:ok([]))
-  expect walk(by, roomy, path => path == "", marks_folders: true)
+  expect walk(by, roomy, path => path == "", has_slashes: true)
     == if kind == :folder { ["a", "a: vanished", "b/"] } else { ["a", "b/"] }
 }
 
-test "a marked folder's time of change is its own" {
-  var walker = Walker.new("top", :name, roomy, marks_folders: true)
+test "a folder's time of change is its own, though it has a slash" {
+  var walker = Walker.new("top", :name, roomy, has_slashes: true)
   walker.start()
   while walker.next() is some(step) {
     if step is :folder { expect walker.enter() }
