@@ -66,43 +66,52 @@ fn Options.allowance(self) -> Allowance? {
   Allowance.of(try settings.SizeBase.binary.parse_size(text))
 }
 
-fn Options.choices(self, now: Moment) -> Choices {
-  Choices {
-    kinds: @kinds,
-    names: read_patterns("--name", @names),
-    excluded: read_patterns("--exclude", @excluded),
-    larger_than: read_sizes("--larger-than", @larger_than),
-    smaller_than: read_sizes("--smaller-than", @smaller_than),
-    older_than: read_times("--older-than", @older_than, now),
-    newer_than: read_times("--newer-than", @newer_than, now),
+// Also returns what the choices take of the allowance.
+fn Options.choices(self, now: Moment) -> (Choices, Size) {
+  var reader = ChoiceReader { now }
+  choices = Choices {
+    kinds: reader.kinds(@kinds),
+    names: reader.patterns("--name", @names),
+    excluded: reader.patterns("--exclude", @excluded),
+    larger_than: reader.sizes("--larger-than", @larger_than),
+    smaller_than: reader.sizes("--smaller-than", @smaller_than),
+    older_than: reader.times("--older-than", @older_than),
+    newer_than: reader.times("--newer-than", @newer_than),
   }
+
+  (choices, reader.memory)
 }
 
-fn Options.choices_memory(self) -> Size {
-  patterns = [@names[..], @excluded[..]]
-  bounds = [@larger_than[..], @smaller_than[..], @older_than[..], @newer_than[..]]
-  @kinds.sum(kind => choice_memory(kind.name.size))
-    + patterns.sum(texts => texts.sum(text => choice_memory(text.text().size)))
-    + bounds.sum(texts => texts.sum(text => choice_memory(text.size)))
+// Counts the memory of each choice as it reads it. Read any new choice through this too, or it
+// would be missing from the budget.
+type ChoiceReader { now: Moment, memory: Size = 0 }
+
+fn ChoiceReader.kinds(edit self, kinds: [Kind]) -> List<Kind> {
+  @memory += kinds.sum(kind => choice_memory(kind.name.size))
+  copy kinds
 }
 
-fn read_patterns(option: LogLine, texts: [cli.AnyText]) -> List<Pattern> {
+fn ChoiceReader.patterns(edit self, option: LogLine, texts: [cli.AnyText]) -> List<Pattern> {
+  @memory += texts.sum(text => choice_memory(text.text().size))
   texts.map(text => Pattern.parse(system.raw_name_bytes(text.text()))) catch flaw {
     fail cli.invalid("noroom", "{option} {flaw.message}")
   }
 }
 
-fn read_sizes(option: LogLine, texts: [Text]) -> List<Int> {
+fn ChoiceReader.sizes(edit self, option: LogLine, texts: [Text]) -> List<Int> {
+  @memory += texts.sum(text => choice_memory(text.size))
   texts.map(text => {
     settings.SizeBase.binary.parse_size(text)
       else fail cli.invalid("noroom", "{option} has to be a size, such as 0 or 100M")
   })
 }
 
-fn read_times(option: LogLine, texts: [Text], now: Moment) -> List<When> {
+fn ChoiceReader.times(edit self, option: LogLine, texts: [Text]) -> List<When> {
+  @memory += texts.sum(text => choice_memory(text.size))
   forms: LogLine = "30d (or s, m or h), 2026-12-01 or 2026-12-01T08:30:00Z"
   texts.map(text => {
-    when.parse(text, now) else fail cli.invalid("noroom", "{option} has to be written like {forms}")
+    when.parse(text, @now)
+      else fail cli.invalid("noroom", "{option} has to be written like {forms}")
   })
 }
 
@@ -110,8 +119,8 @@ fn main() -> u8 {
   options = cli.read<Options>("noroom") catch e { return cli.report(e) }
   allowance = options.allowance()
     else return cli.report(cli.invalid("noroom", "--memory has to be a size of at least 2M"))
-  choices = options.choices(Clock.now()) catch e { return cli.report(e) }
-  shares = Budget.of(allowance).with_choices(options.choices_memory())
+  (choices, choices_memory) = options.choices(Clock.now()) catch e { return cli.report(e) }
+  shares = Budget.of(allowance).with_choices(choices_memory)
     else return cli.report(cli.invalid("noroom", "--memory has to be larger to hold these choices"))
   top: Path = options.folder?.path() else "."
   _ = io.Folder.open_to_read(top) catch e { return io.report(cannot_start, "noroom: {e}") }

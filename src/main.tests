@@ -263,7 +263,7 @@ test "folders that aren't chosen, or are excluded, aren't taken for missing" wit
 test "choices that don't fit in the allowance are refused, and a larger one takes them"
     with scenarios {
   with_files(small_tree, () => {
-    many = each("--exclude y ", "--type file ", "--larger-than 0 ").repeat(1000)
+    many = each("--exclude y ", "--type file ", "--larger-than 0 ", "--newer-than 1d ").repeat(1000)
     refused = run_command("t/a -m 2M {many}")
     expect refused.exit_code == 2 and refused.stdout == "" and refused.stderr.contains("--memory")
     expect_listing("t/a {many}", ["t/a/x"])
