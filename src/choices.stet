@@ -19,17 +19,13 @@ pub data Choices {
   newer_than: List<When> = [],
 }
 
-// What the choices mean, for one entry by itself.
-pub spec fn Choices.are_met_by(self, name: [u8], found: unix.Metadata) -> Bool {
-  nanos = found.modified.seconds * 1_000_000_000 + found.modified.subsecond_nanos
-  @suit(name, found.kind)
-    and (every size in @larger_than { size < found.size })
-    and (every size in @smaller_than { found.size < size })
-    and (every time in @older_than { nanos < time })
-    and (every time in @newer_than { time < nanos })
+// What the choices mean, for one entry by itself. These three specify `excludes`, `allows` and
+// `chooses`, so they're written apart from them.
+pub spec fn Choices.should_exclude(self, name: [u8]) -> Bool {
+  any pattern in @excluded { pattern.fits(name) }
 }
 
-pub spec fn Choices.suit(self, name: [u8], kind: FileKind) -> Bool {
+pub spec fn Choices.should_allow(self, name: [u8], kind: FileKind) -> Bool {
   (@names.size == 0 or any pattern in @names { pattern.fits(name) }) and every wanted in @kinds {
     match wanted {
       :file => kind == :file
@@ -40,19 +36,24 @@ pub spec fn Choices.suit(self, name: [u8], kind: FileKind) -> Bool {
   }
 }
 
-pub spec fn Choices.bar(self, name: [u8]) -> Bool {
-  any pattern in @excluded { pattern.fits(name) }
+pub spec fn Choices.should_choose(self, name: [u8], found: unix.Metadata) -> Bool {
+  nanos = found.modified.seconds * 1_000_000_000 + found.modified.subsecond_nanos
+  @should_allow(name, found.kind)
+    and (every size in @larger_than { size < found.size })
+    and (every size in @smaller_than { found.size < size })
+    and (every time in @older_than { nanos < time })
+    and (every time in @newer_than { time < nanos })
 }
 
 pub fn Choices.excludes(self, name: [u8]) -> Bool {
-  claim result == @bar(name)
+  claim result == @should_exclude(name)
 
   matches_any(@excluded, name)
 }
 
 // Whether an entry that isn't excluded meets the choices that reading its folder can settle.
 pub fn Choices.allows(self, name: [u8], kind: FileKind) -> Bool {
-  claim result == @suit(name, kind)
+  claim result == @should_allow(name, kind)
 
   @kinds.all(wanted => wanted == kind_of(kind)) and (@names.is_empty() or matches_any(@names, name))
 }
@@ -60,7 +61,9 @@ pub fn Choices.allows(self, name: [u8], kind: FileKind) -> Bool {
 // Whether there are other choices than those.
 pub fn Choices.needs_metadata(self) -> Bool {
   claim every name: [u8], found: unix.Metadata {
-    if not result { @are_met_by(name, found) == @suit(name, found.kind) }
+    if not result {
+      @should_choose(name, found) == @should_allow(name, found.kind)
+    }
   }
 
   @larger_than.size + @smaller_than.size + @older_than.size + @newer_than.size > 0
@@ -68,7 +71,7 @@ pub fn Choices.needs_metadata(self) -> Bool {
 
 // Whether an entry that isn't excluded meets every choice.
 pub fn Choices.chooses(self, name: [u8], metadata: unix.Metadata) -> Bool {
-  claim result == @are_met_by(name, metadata)
+  claim result == @should_choose(name, metadata)
 
   modified = when.of_file_time(metadata.modified)
   @larger_than.all(bound => metadata.size > bound)

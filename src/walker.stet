@@ -263,20 +263,20 @@ fn Walker.examine(edit self, entry: unix.Entry) -> Step? {
   claim if result is none { Walker.stat returned :failed(:missing) }
 
   // A folder that isn't excluded waits to be entered, or else a step says why not.
-  claim if entry.kind == :folder and not @choices.bar(entry.name) {
+  claim if entry.kind == :folder and not @choices.should_exclude(entry.name) {
     @waiting == old @waiting + ['/'] + entry.name
       or result is some(:vanished | :problem(_))
       or @next_step == :vanished
   }
 
   // An excluded entry isn't listed, and doesn't wait to be entered.
-  claim if @choices.bar(entry.name) { result == :unchosen and @waiting == old @waiting }
+  claim if @choices.should_exclude(entry.name) { result == :unchosen and @waiting == old @waiting }
 
   // Any other is listed only if it met every choice as it was read, and passed over only if not.
   claim every found: unix.Metadata {
     if result is some(:entry(_, _) | :unchosen) and agrees_with_reads(found, entry) {
       (result != :unchosen)
-        == (not @choices.bar(entry.name) and @choices.are_met_by(entry.name, found))
+        == (not @choices.should_exclude(entry.name) and @choices.should_choose(entry.name, found))
     }
   }
 
