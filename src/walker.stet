@@ -4,7 +4,7 @@
 // room for. This one takes them as the kernel hands them over, a few kilobytes at a time. It works
 // from open folders, so it follows no link and isn't bound by the system's longest path.
 import io
-import system { FileTime, FsError, OpenFile }
+import system { FileKind, FileTime, FsError, OpenFile }
 import unix
 import ./choices { Choices }
 import ./order { Field, Rank }
@@ -55,7 +55,7 @@ pub type Walker {
   levels: List<Level>,
   waiting: List<u8>,             // a stack of names, each after a slash
   names: List<unix.Entry> = [],  // what's left of the deepest level's latest read
-  next_step: Step? = none,
+  next_step: Step? = none,       // comes before the walk goes on, and is about the same path
 }
 
 // The memory that a walker keeps. Each level adds at least two bytes to the path.
@@ -100,9 +100,7 @@ pub fn Walker.start(edit self) {
 
 // Returns none at the end of the walk.
 pub fn Walker.next(edit self) -> Step? {
-  if @next_step.take() is some(step) { return step }
-
-  while @levels.last() is some(level) {
+  while @next_step is none and @levels.last() is some(level) {
     @path.truncate(level.path_size)
     has_waiting = @waiting.size > level.waiting_start
     step = if @names.pop() is some(entry) {
@@ -119,7 +117,7 @@ pub fn Walker.next(edit self) -> Step? {
     if step is not none { return step }
   }
 
-  none
+  @next_step.take()
 }
 
 // When the entry of the latest step was made or last changed. Unlike its age, this can't be set.
@@ -156,6 +154,9 @@ pub fn Walker.enter(edit self) -> Bool {
   true
 }
 
+// This is only for the memory that open folders take. A folder has no full path if it has just been
+// removed, or if /proc isn't mounted. Taking it for a long one then keeps fewer folders open, where
+// a short guess could pass the allowance.
 fn full_path_size(folder: OpenFile) -> Size {
   if FileInfo.real_path_of(folder) is :ok(full) { full.size } else { longest_call_path }
 }
@@ -258,14 +259,15 @@ spec fn path_in(folder: [u8], name: [u8]) -> [u8] {
   if folder.size == 0 { name } else { folder + ['/'] + name }
 }
 
-// Returns none if the entry has been removed since its name was read, and wasn't a folder.
+// Returns the entry's own step, or none if it has gone since its name was read. If that name was a
+// folder's and no longer is, `:vanished` follows as the next step.
 fn Walker.examine(edit self, entry: unix.Entry) -> Step? {
   claim if result is none { Walker.stat returned :failed(:missing) }
 
   // A folder that isn't excluded waits to be entered, or else a step says why not.
   claim if entry.kind == :folder and not @choices.should_exclude(entry.name) {
     @waiting == old @waiting + ['/'] + entry.name
-      or result is some(:vanished | :problem(_))
+      or result is some(:problem(_))
       or @next_step == :vanished
   }
 
@@ -301,34 +303,40 @@ fn Walker.examine(edit self, entry: unix.Entry) -> Step? {
   add_name(edit @path, entry.name)
   if @choices.excludes(entry.name) { return :unchosen }
 
-  is_too_long = @path.size > @limits.longest_path
-  var kind = entry.kind, is_chosen = @choices.allows(entry.name, kind)
-  var rank = Rank.unranked, room: Room? = none
-
   // Names and kinds need no call for each entry, unless the disk doesn't report kinds.
-  if (is_chosen and @needs_metadata()) or kind == :unknown {
-    match @stat(entry.name) {
-      :ok(metadata) => {
-        if kind == :folder and metadata.kind != :folder { @next_step = :vanished }
-        kind = metadata.kind
-        rank = rank_of(metadata, @by)
-        is_chosen = @choices.chooses(entry.name, metadata)
-        if @wants_total { room = Room.of(metadata) }
-      }
-      :failed(:missing) => return if kind is :folder | :unknown { :vanished } else { none }
-      :failed(reason) => return :problem(if is_too_long { :too_deep } else { :unreadable(reason) })
+  is_allowed = @choices.allows(entry.name, entry.kind)
+  if (is_allowed and @needs_metadata()) or entry.kind == :unknown { return @look_up(entry) }
+  @step_for(entry.name, entry.kind, is_chosen: is_allowed)
+}
+
+// Judges an entry by its metadata, which is newer than the kind that was read with its name.
+fn Walker.look_up(edit self, entry: unix.Entry) -> Step? {
+  match @stat(entry.name) {
+    :ok(metadata) => {
+      if entry.kind == :folder and metadata.kind != :folder { @next_step = :vanished }
+      is_chosen = @choices.chooses(entry.name, metadata)
+      room: Room? = if @wants_total { Room.of(metadata) } else { none }
+      @step_for(entry.name, metadata.kind, is_chosen, rank_of(metadata, @by), room)
     }
+    :failed(:missing) => {
+      if entry.kind is :folder | :unknown { @next_step = :vanished }
+      none
+    }
+    :failed(reason) => :problem(if @is_path_too_long() { :too_deep } else { :unreadable(reason) })
   }
+}
 
-  if is_too_long and (is_chosen or kind == :folder) { return :problem(:too_deep) }
-
-  // Subfolders wait until the rest of this read is done, so that only their names are kept.
-  if kind == :folder {
-    if @waiting.size + 1 + entry.name.size > @limits.waiting { return :problem(:too_deep) }
-    @waiting.push('/')
-    @waiting.extend(entry.name)
-  }
-
+// The step for an entry that has been judged, if it's within the limits.
+fn Walker.step_for(
+  edit self,
+  name: [u8],
+  kind: FileKind,
+  is_chosen: Bool,
+  rank: Rank = :unranked,
+  room: Room? = none,
+) -> Step {
+  if @is_path_too_long() and (is_chosen or kind == :folder) { return :problem(:too_deep) }
+  if kind == :folder and not @add_waiting_folder(name) { return :problem(:too_deep) }
   if not is_chosen { return :unchosen }
 
   // The slash comes last, so that it can't bear on what's chosen or what's too long.
@@ -336,11 +344,22 @@ fn Walker.examine(edit self, entry: unix.Entry) -> Step? {
   :entry(rank, room)
 }
 
+fn Walker.is_path_too_long(self) -> Bool { @path.size > @limits.longest_path }
+
 fn Walker.needs_metadata(self) -> Bool { @by != :name or @wants_total or @choices.needs_metadata() }
 
 // Of an entry in the folder that's being read.
 fn Walker.stat(self, name: [u8]) -> FileInfo.stat {
   FileInfo.stat(@levels[@levels.size - 1].open_handle().entry(name), false)
+}
+
+// Subfolders wait until the rest of this read is done, so that only their names are kept. Returns
+// false if there's no room for this one.
+fn Walker.add_waiting_folder(edit self, name: [u8]) -> Bool {
+  if @waiting.size + 1 + name.size > @limits.waiting { return false }
+  @waiting.push('/')
+  @waiting.extend(name)
+  true
 }
 
 fn Walker.take_waiting_folder(edit self) -> Step? {
