@@ -2,171 +2,29 @@
 // output with a plain sort of what the library's own walk finds.
 import clock
 import file_details
-import file_trees
 import io
 import random
 import sim
 import system { FakeDisk, FakeStdout, FileTime }
-import time
 import unix
 import ./branches { Change }
 import ./choices { Kind }
 import ./notes { Note, Notes, ShiftedRange }
 import ./order { Order }
-import ./pattern { Pattern }
 import ./walker
-
-shared type FakeNotes { told: List<Note> = [] }
-
-FakeNotes is Notes {
-  fn tell(edit self, note: Note) { @told.push(note) }
+import ./helpers/model { Row, Wish, in_order, rows_on_disk, slashes, total_on_disk }
+import ./helpers/runs {
+  FakeNotes, expect_shifts_cover, list, printed_lines, printed_rows, report_on, row_of, tiny,
+}
+import ./helpers/trees {
+  FileCount, change_at_random, make_daily_folders, make_tree, move_top_aside, random_folder,
+  replace_top_at_random,
 }
 
 with Fs, Disk, FileInfo, FileControl = FakeDisk.new()
 with Stdout = FakeStdout.new(), Notes = FakeNotes {}
 
-// A batch holds ten keys, about a dozen folders are summarized, and two levels can stay open.
-const tiny = Budget {
-  walk: walker.Limits { longest_path: 100, waiting: 1000, open_paths: 300, crowded: 3 },
-  summaries: 1000,
-  sample: 400,
-  range_starts: 400,
-  batch: 400,
-}
-
-fn list(order: Order, budget: Budget = tiny, wish: Wish = Wish {}) -> Outcome {
-  print_tree(
-    "t",
-    Format.new(order, "t"),
-    budget,
-    wish.choices(),
-    has_slashes: wish.has_slashes,
-  ).outcome
-}
-
-fn printed_lines() -> List<Text> { Stdout.out.utf8_lossy().lines().map(line => copy line) }
-
-// The model
-
-// Rows compare as the listing should: by size or time, and then by path.
-type Row = (Int, Text)
-
-// Choices that each rule out a part of the random trees, and whether folders have slashes.
-data Wish {
-  kind: Kind? = none,
-  wants_names: Bool = false,
-  excludes: Bool = false,
-  size: Side = :either,  // of one byte
-  time: Side = :either,  // of the start of 1970
-  has_slashes: Bool = false,
-}
-
-type Side = either | below | above
-
-fn Wish.choices(self) -> Choices {
-  Choices {
-    kinds: if @kind is some(kind) { [kind] } else { [] },
-    names: if @wants_names { patterns(["a*", "?"]) } else { [] },
-    excluded: if @excludes { patterns(["b", "a."]) } else { [] },
-    larger_than: if @size == :above { [1] } else { [] },
-    smaller_than: if @size == :below { [1] } else { [] },
-    older_than: if @time == :below { [0] } else { [] },
-    newer_than: if @time == :above { [0] } else { [] },
-  }
-}
-
-fn patterns(texts: [Str]) -> List<Pattern> {
-  texts.map(text => Pattern.parse(text)) catch flaw { panic("a test's pattern is {flaw}") }
-}
-
-fn Wish.is_met(self, path: Str, metadata: unix.Metadata) -> Bool {
-  names = path.split('/').list()
-  own = names[names.size - 1]
-  not (@excludes and (names.has("b") or names.has("a.")))
-    and (not @wants_names or own.starts_with("a") or own.size == 1)
-    and (@kind is none or @kind?.name == metadata.kind.name)
-    and @size.has(metadata.size - 1)
-    and @time.has(metadata.modified.to_nanos() else panic("the tests' times are recent"))
-}
-
-fn Side.has(self, number: Int) -> Bool {
-  match self {
-    :either => true
-    :below => number < 0
-    :above => number > 0
-  }
-}
-
-fn rows_on_disk(order: Order, wish: Wish = Wish {}) -> List<Row> {
-  var rows = List<Row>()
-  file_trees.walk_in(io.Folder.open_to_read("t"), entry => {
-    if entry.event is :found(_)
-        and file_trees.metadata_of(entry) is some(metadata)
-        and wish.is_met(entry.relative_path.utf8_lossy(), metadata) {
-      rank = match order.by {
-        :name => 0
-        :size => metadata.size
-        :age => metadata.modified.to_nanos() else panic("the tests' times are recent")
-      }
-
-      slash = if wish.has_slashes and metadata.kind == :folder { "/" } else { "" }
-      rows.push((rank, "t/{entry.relative_path.utf8_lossy()}{slash}"))
-    }
-
-    :enter
-  })
-
-  rows
-}
-
-fn in_order(order: Order, rows: [Row]) -> List<Row> {
-  if order.is_reversed { rows.sorted().reversed() } else { rows.sorted() }
-}
-
-fn printed_rows(order: Order) -> List<Row> { printed_lines().map(line => parse_row(order, line)) }
-
-fn parse_row(order: Order, line: Str) -> Row {
-  (rank, some(path)) = line.cut('\t') else return (0, line)
-  if order.by == :size { return (rank.to_int() else panic("a bad size"), copy path) }
-  (seconds, nanos) = time.Timestamp.parse(rank).to_parts()
-  (seconds * 1_000_000_000 + nanos, copy path)
-}
-
-// Random trees
-
-// Some of these sort between a folder and what's in it, and some just after.
-const folder_names: List<Text> = ["a", "a.b", "a0", "b"]
-const file_names: List<Text> = ["a-", "a.", "a1", "c", "d"]
-
-fn pick(edit rng: random.Rng, names: [Text]) -> Text { names[rng.below(names.size)] }
-
-// `Fs.write_file` doesn't follow links, and "t" may be one.
-fn real_top() -> Text {
-  :ok(target) = FileInfo.read_link_in(io.Folder.open_to_read(".").handle, "t") else return "t"
-  target.utf8_lossy()
-}
-
-fn random_folder(edit rng: random.Rng) -> Text {
-  var path = real_top()
-  for _ in 0..rng.below(4) { path.add("/{pick(edit rng, folder_names)}") }
-  path
-}
-
-// There are few sizes and times, so most entries tie with others.
-fn write_random_file(edit rng: random.Rng) {
-  folder = random_folder(edit rng)
-  path = "{folder}/{pick(edit rng, file_names)}"
-  Fs.write_file(path, "x".repeat(rng.below(4)))
-  modified = FileTime.from_seconds(rng.below(4) - 1, rng.below(2))
-  file_details.set_times(system.any_path(path), modified, modified)
-}
-
-type FileCount = Int where 0 <= it <= 60
-
-fn make_tree(edit rng: random.Rng, files: FileCount) {
-  io.make_folders("t")
-  for _ in 0..files { write_random_file(edit rng) }
-}
+// Still trees
 
 test "a still tree is listed as a full sort would" (order: Order, seed: u32, files: FileCount) {
   var rng = random.new(seed)
@@ -198,36 +56,6 @@ test "with choices, it's the full listing less the unchosen lines" (
 }
 
 // Changing trees
-
-// Many removals and moves turn out to be impossible, and change nothing.
-fn change_at_random(edit rng: random.Rng) {
-  if rng.below(3) == 0 { return write_random_file(edit rng) }
-
-  from = io.Folder.open_to_edit(system.any_path(random_folder(edit rng))) catch _ { return }
-  to = io.Folder.open_to_edit(system.any_path(random_folder(edit rng))) catch _ { return }
-  if rng.below(2) == 0 {
-    _ = FileControl.remove_in(from.handle, pick(edit rng, file_names))
-  } else {
-    (old_name, new_name) = (pick(edit rng, folder_names), pick(edit rng, folder_names))
-    _ = FileControl.rename_new_in(from.handle, old_name, to.handle, new_name)
-  }
-}
-
-// Moves the listed folder aside, to a name that's free.
-fn move_top_aside(name: Str) {
-  here = io.Folder.open_to_edit(".")
-  _ = FileControl.rename_new_in(here.handle, "t", here.handle, name)
-}
-
-// Makes "t" stand for another folder: a new one, or one that a link leads to.
-fn replace_top_at_random(edit rng: random.Rng, aside: Str) {
-  move_top_aside(aside)
-  for _ in 0..=rng.below(10) { write_random_file(edit rng) }
-  if rng.below(2) == 0 {
-    move_top_aside("{aside}-target")
-    _ = FileControl.any_link_in("{aside}-target", io.Folder.open_to_edit(".").handle, "t")
-  }
-}
 
 // Changes the tree just before some of the program's reads, and tracks which rows never changed.
 shared type Meddler {
@@ -289,20 +117,6 @@ Meddler is FileInfo {
   forward are_new_files_private
 }
 
-// Replacing each reported range with as many of the tree's rows as it says must give the tree.
-fn expect_shifts_cover(printed: [Row], on_disk: [Row], outcome: Outcome) {
-  expect (outcome == :exact) == (printed == on_disk)
-  var mended = List<Row>(), done = 0
-  for note in Notes.told {
-    :shifted(range) = note else continue
-    mended.extend(printed[done..range.lines_before])
-    mended.extend(on_disk[mended.size..][..range.found])
-    done = range.lines_before + range.listed
-  }
-
-  expect mended + printed[done..] == on_disk
-}
-
 type ChangeCount = Int where 1 <= it <= 20
 
 test "a changing tree never goes backward, loses no steady entry, and is reported" (
@@ -356,17 +170,6 @@ fn expect_rules_hold(
 }
 
 // Skipping
-
-// Twenty folders of twenty files. Each folder's files are the same size and age as each other.
-fn make_daily_folders(rank_of: fn(Int) -> Int) {
-  for day in 0..20 {
-    modified = FileTime.from_seconds(rank_of(day))
-    for file in 0..20 {
-      Fs.write_file("t/{day}/{file}", "x".repeat(rank_of(day)))
-      file_details.set_times("t/{day}/{file}", modified, modified)
-    }
-  }
-}
 
 test "a pass reads only the few branches that have something for it" {
   order = Order { by: each(:name, :age, :size), is_reversed: each(false, true) }
@@ -1015,12 +818,6 @@ fn is_between(order: Order, row: Row, first: Row, last: Row) -> Bool {
   in_order(order, [first, row, last]) == [first, row, last]
 }
 
-// Reads a place as a note gives it, such as "t/a (5)".
-fn row_of(order: Order, place: Str) -> Row {
-  (path, some(rank)) = place.cut(' ') else return (0, place)
-  parse_row(order, "{rank.trim_chars(ascii_set("()"))}\t{path}")
-}
-
 test "giving up spares what comes before and after each flood" {
   for number in 0..30 {
     for folder in ["a", "b-orders", "c", "d-orders", "e"] {
@@ -1047,31 +844,6 @@ test "giving up spares what comes before and after each flood" {
 
 // The total
 
-// With their tags, a batch holds seven keys.
-fn list_with_total(order: Order, wish: Wish = Wish {}) -> Report {
-  print_tree(
-    "t",
-    Format.new(order, "t"),
-    tiny,
-    wish.choices(),
-    wants_total: true,
-    has_slashes: wish.has_slashes,
-  )
-}
-
-fn total_on_disk(rows: [Row]) -> Total {
-  all = rows.map(
-    row => file_details.metadata(system.any_path(row.1), false) else panic("it's gone")
-  )
-  linked = all.filter(found => found.kind != :folder and found.links >= 2)
-  Total {
-    entries: all.size,
-    length: all.sum(found => found.size),
-    on_disk: 512 * all.sum(found => found.blocks),
-    hard_linked: 512 * linked.sum(found => found.blocks),
-  }
-}
-
 test "the total is exactly that of the lines, and changes none of them" (
   order: Order,
   seed: u32,
@@ -1084,7 +856,8 @@ test "the total is exactly that of the lines, and changes none of them" (
 
   asked = each(Wish {}, wish)
   rows = in_order(order, rows_on_disk(order, asked))
-  expect list_with_total(order, asked) == Report { outcome: :exact, total: total_on_disk(rows) }
+  expect report_on(order, tiny, asked, wants_total: true)
+    == Report { outcome: :exact, total: total_on_disk(rows) }
   expect printed_rows(order) == rows
 }
 
@@ -1112,7 +885,7 @@ test "the total is of the entries as they were read, though they're gone when th
   total = total_on_disk(rows_on_disk(order))
 
   with FileInfo = Remover {} {
-    expect list_with_total(order) == Report { outcome: :shifted, total }
+    expect report_on(order, wants_total: true) == Report { outcome: :shifted, total }
   }
 
   expect printed_lines().size == 5
@@ -1126,14 +899,12 @@ test "an entry that's read twice in one pass, at two sizes, is listed and counte
   FileInfo.read_names.answer_next(:ok([]))
   FileInfo.stat.answer_next(:ok(unix.Metadata { ..metadata, size: 7 }))
 
-  report = list_with_total(Order { by: :name })
+  report = report_on(Order { by: :name }, wants_total: true)
   expect report.outcome == :exact and printed_lines() == ["t/a"]
   expect report.total is some(total) and total.entries == 1 and total.length is 5 | 7
 }
 
 // Slashes
-
-const slashes = Wish { has_slashes: true }
 
 test "with slashes, a still tree is listed as a full sort of those lines would" (
   order: Order,
@@ -1167,11 +938,11 @@ test "slashes change no entry, problem, total or outcome" (
   if rng.below(2) == 0 { file_details.chmod(system.any_path(locked), 0) }
 
   budget = Budget { ..tiny, walk: walker.Limits { ..tiny.walk, longest_path } }
-  (format, choices) = (Format.new(order, "t"), each(Wish {}, wish).choices())
-  report = print_tree("t", format, budget, choices, wants_total: true)
+  plain = Wish { ..each(Wish {}, wish), has_slashes: false }
+  report = report_on(order, budget, plain, wants_total: true)
   (lines, told) = (printed_lines(), Notes.told)
 
-  expect print_tree("t", format, budget, choices, wants_total: true, has_slashes: true) == report
+  expect report_on(order, budget, Wish { ..plain, has_slashes: true }, wants_total: true) == report
   expect printed_lines()[lines.size..].map(line => copy line.trim_suffix("/")).sorted()
     == lines.sorted()
   expect problems_in(Notes.told[told.size..]) == problems_in(told)
