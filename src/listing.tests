@@ -12,9 +12,11 @@ import ./choices { Kind }
 import ./notes { Note, Notes, ShiftedRange }
 import ./order { Order }
 import ./walker
+import ./helpers/fakes { FakeNotes, Meddler, Nobody }
+import ./helpers/meddlers { Arrivals, Edit, Naming, Script, arrivals_per_round }
 import ./helpers/model { Row, Wish, in_order, rows_on_disk, slashes, total_on_disk }
 import ./helpers/runs {
-  FakeNotes, expect_shifts_cover, list, printed_lines, printed_rows, report_on, row_of, tiny,
+  expect_shifts_cover, list, printed_lines, printed_rows, report_on, row_of, tiny,
 }
 import ./helpers/trees {
   FileCount, change_at_random, make_daily_folders, make_tree, move_top_aside, random_folder,
@@ -22,7 +24,7 @@ import ./helpers/trees {
 }
 
 with Fs, Disk, FileInfo, FileControl = FakeDisk.new()
-with Stdout = FakeStdout.new(), Notes = FakeNotes {}
+with Stdout = FakeStdout.new(), Notes = FakeNotes {}, Meddler = Nobody {}
 
 // Still trees
 
@@ -58,7 +60,7 @@ test "with choices, it's the full listing less the unchosen lines" (
 // Changing trees
 
 // Changes the tree just before some of the program's reads, and tracks which rows never changed.
-shared type Meddler {
+shared type RandomMeddler {
   order: Order,
   wish: Wish,
   rng: random.Rng,
@@ -70,12 +72,12 @@ shared type Meddler {
 }
 
 // A listing of one pass doesn't announce its check. It's then the second walk.
-fn Meddler.is_check_begun(self) -> Bool {
+fn RandomMeddler.is_check_begun(self) -> Bool {
   Notes.told.any(note => note is :checking(_, _))
     or (@walks_begun == 2 and not Notes.told.any(note => note is :pass_done(_)))
 }
 
-fn Meddler.meddle(edit self) {
+fn RandomMeddler.meddle(edit self) {
   if @changes_left == 0 or @rng.below(12) > 0 { return }
   @changes_left -= 1
   if @is_check_begun() { @has_changed_during_check = true }
@@ -95,7 +97,7 @@ fn Meddler.meddle(edit self) {
   @steady.retain(row => rows.has(row))
 }
 
-Meddler is FileInfo {
+RandomMeddler is FileInfo {
   fn read_names(edit self, folder: system.OpenFile, start: Bool) -> FileInfo.read_names {
     @meddle()
     FileInfo.read_names(folder, start)
@@ -154,7 +156,14 @@ fn expect_rules_hold(
   var rng = random.new(seed)
   make_tree(edit rng, 30)
   steady = rows_on_disk(order, wish)
-  with FileInfo = Meddler { order, wish, rng, changes_left: changes, steady, may_replace_top } {
+  with FileInfo = RandomMeddler {
+    order,
+    wish,
+    rng,
+    changes_left: changes,
+    steady,
+    may_replace_top,
+  } {
     outcome = list(order, tiny, wish)
     expect outcome != :incomplete
 
@@ -206,24 +215,12 @@ test "a large branch with nothing chosen is remembered, and isn't read in every 
 
 // Changes between passes
 
-// Writes some files once the first pass is over.
-data Writer { files: List<(Text, Text)> }
-
-Writer is Notes {
-  fn tell(self, note: Note) {
-    Notes.tell(note)
-    if note is :pass_done(estimate) and estimate.pass == 1 {
-      for (path, contents) in @files { Fs.write_file(path, contents) }
-    }
-  }
-}
-
 test "a pass names the folders that have changed since they were last read" {
   for number in 0..30 {
     Fs.write_file("t/{["a", "b", "c"][number % 3]}/{number}", "x".repeat(number))
   }
 
-  with Notes = Writer { files: [("t/a/new", ""), ("t/b/1", "grown")] } {
+  with Meddler = Script(:after_first_pass, [:write("t/a/new", ""), :write("t/b/1", "grown")]) {
     _ = list(Order { by: :size })
   }
 
@@ -236,7 +233,7 @@ test "a pass names the folders that have changed since they were last read" {
 
 test "a file that grows after it's listed comes up again, and its first line is reported" {
   for size in 0..30 { Fs.write_file("t/{size}", "x".repeat(size)) }
-  with Notes = Writer { files: [("t/1", "x".repeat(25))] } {
+  with Meddler = Script(:after_first_pass, [:write("t/1", "x".repeat(25))]) {
     expect list(Order { by: :size }, Budget { ..tiny, range_starts: 10_000 }) == :shifted
   }
 
@@ -255,7 +252,7 @@ test "starting or ceasing to be chosen is a change, and other changes among the 
     ("t/0", "", Outcome.shifted),
   )
 
-  with Notes = Writer { files: [(path, contents)] } {
+  with Meddler = Script(:after_first_pass, [:write(path, contents)]) {
     expect list(Order { by: :name }, tiny, Wish { size: :above }) == outcome
   }
 
@@ -265,27 +262,19 @@ test "starting or ceasing to be chosen is a change, and other changes among the 
 
 test "a new entry in a finished branch is reported, though no pass lists it" {
   make_daily_folders(_ => 0)
-  with Notes = Writer { files: [("t/0/!", "")] } { expect list(Order { by: :name }) == :shifted }
+  with Meddler = Script(:after_first_pass, [:write("t/0/!", "")]) {
+    expect list(Order { by: :name }) == :shifted
+  }
+
   expect printed_lines().size == 420
   expect Notes.told.any(note => note is :shifted(range) and range.found == range.listed + 1)
 }
 
-// Moves the listed folder aside once the first pass is over, and starts another.
-data Rotator {}
-
-Rotator is Notes {
-  fn tell(self, note: Note) {
-    Notes.tell(note)
-    if note is :pass_done(estimate) and estimate.pass == 1 {
-      move_top_aside("t.old") catch e { panic("the fake disk failed: {e}") }
-      Fs.write_file("t/!", "")
-    }
-  }
-}
-
 test "if the listed folder itself is replaced, every line is reported" {
   for number in 0..30 { Fs.write_file("t/{number}", "") }
-  with Notes = Rotator {} { expect list(Order { by: :name }) == :shifted }
+  with Meddler = Script(:after_first_pass, [:move_top_to("t.old"), :write("t/!", "")]) {
+    expect list(Order { by: :name }) == :shifted
+  }
 
   listed = printed_lines().size
   range = ShiftedRange { from: none, until: none, lines_before: 0, listed, found: 1 }
@@ -298,7 +287,8 @@ test "a pass names only so many changed folders, and counts the rest" {
     for size in 0..3 { Fs.write_file("t/{number}/{size}", "x".repeat(size)) }
   }
 
-  with Notes = Writer { files: List.filled_by(13, number => ("t/{number}/new", "")) } {
+  with Meddler =
+      Script(:after_first_pass, List.filled_by(13, number => :write("t/{number}/new", ""))) {
     _ = list(Order { by: :size }, Budget { ..tiny, summaries: 10_000, batch: 1000 })
   }
 
@@ -494,15 +484,11 @@ test "a branch that failed once is read again, and not taken for finished" {
   for number in 0..50 { Fs.write_file("t/{number}", "") }
   Fs.write_file("t/flaky/largest", "x".repeat(5000))
   Fs.denied = ["t/flaky/largest"]
-  with Notes = Mender {} { expect list(Order { by: :size }) == :incomplete }
+  with Meddler = Script(:after_a_problem, [:lift_denials]) {
+    expect list(Order { by: :size }) == :incomplete
+  }
+
   expect printed_lines().last() == "5000\tt/flaky/largest"
-}
-
-// Lifts every denial as soon as it's told of one.
-data Mender {}
-
-Mender is Notes {
-  fn tell(self, _note: Note) { Fs.denied = [] }
 }
 
 test "only so many problems are named" {
@@ -588,58 +574,13 @@ test "the listing ends, however fast new entries arrive" {
   expect 20 <= printed_lines().size <= 30
 }
 
-type Naming = rising | falling | scattered
-
-// After each of the first hundred passes, a second goes by and more than a batch of files arrive.
-// In a queue, they take the place of the ones before.
-shared type Arrivals {
-  folder: Text,
-  naming: Naming = :rising,
-  is_queue: Bool = false,
-  are_folders: Bool = false,
-  count: Int = 0,
-}
-
-const arrivals_per_pass = 12
-
-fn Arrivals.name_of(self, number: Int) -> Text {
-  match @naming {
-    :rising => number.zero_pad(4)
-    :falling => (9999 - number).zero_pad(4)
-    :scattered => (number * 3571 % 10_000).zero_pad(4)
-  }
-}
-
-// Their sizes and times are among those of the random trees.
-fn Arrivals.add_batch(edit self) fails io.Error {
-  for _ in 0..arrivals_per_pass {
-    path = "{@folder}/{@name_of(@count)}"
-    if @are_folders { Fs.folders[path] = true } else { Fs.write_file(path, "x") }
-    modified = FileTime.from_seconds(1)
-    file_details.set_times(system.any_path(path), modified, modified)
-    if @is_queue and @count >= arrivals_per_pass {
-      folder = io.Folder.open_to_edit(system.any_path(@folder))
-      _ = FileControl.remove_in(folder.handle, @name_of(@count - arrivals_per_pass))
-    }
-
-    @count += 1
-  }
-}
-
-Arrivals is Notes {
-  fn tell(edit self, note: Note) {
-    Notes.tell(note)
-    if note is :pass_done(estimate) and estimate.pass <= 100 {
-      sim.block_core(1s)
-      @add_batch() catch e { panic("the fake disk failed: {e}") }
-    }
-  }
-}
-
 test "a folder that fills faster than it's listed doesn't hold up what comes after it" {
   for number in 0..20 { Fs.write_file("t/orders/-{number}", "") }
   Fs.write_file("t/users/ann", "")
-  with Notes = Arrivals { folder: "t/orders" } { expect list(Order { by: :name }) == :shifted }
+  with Meddler = Script(:after_each_pass, [:add(Arrivals { folder: "t/orders" })]) {
+    expect list(Order { by: :name }) == :shifted
+  }
+
   expect printed_lines().size < 100 and printed_lines().last() == "t/users/ann"
   expect Notes.told.count(note => note is :catching_up(_)) == 1
 }
@@ -648,7 +589,9 @@ test "a file that was stamped by a fast clock isn't taken for a new one" {
   for number in 0..20 { Fs.write_file("t/orders/-{number}", "") }
   Fs.write_file("t/users/ann", "")
   with Clock = clock.FakeClock { ms: Clock.now().ms() - 3_600_000 } {
-    with Notes = Arrivals { folder: "t/orders" } { _ = list(Order { by: :name }) }
+    with Meddler = Script(:after_each_pass, [:add(Arrivals { folder: "t/orders" })]) {
+      _ = list(Order { by: :name })
+    }
   }
 
   expect Notes.told.any(note => note is :catching_up(_))
@@ -697,10 +640,12 @@ test "wherever entries arrive, the listing's length is bounded by the tree that 
   folder = random_folder(edit rng)
   io.make_folders(system.any_path(folder))
   before = rows_on_disk(order)
-  outcome = with Notes = Arrivals { folder, naming, is_queue } { list(order) }
+  outcome = with Meddler = Script(:after_each_pass, [:add(Arrivals { folder, naming, is_queue })]) {
+    list(order)
+  }
 
   rows = printed_rows(order)
-  expect rows.size <= 3 * before.size + arrivals_per_pass
+  expect rows.size <= 3 * before.size + arrivals_per_round
   expect rows == in_order(order, rows)
   expect before.all(row => rows.has(row) or row.1 == folder)
   expect not Notes.told.any(note => note is :gave_up(_, _, _))
@@ -709,30 +654,13 @@ test "wherever entries arrive, the listing's length is bounded by the tree that 
 
 // Entries that can't be told from the old ones
 
-// After each of the first hundred passes, a second goes by and t/queue-0000 gets the next number.
-shared type Requeuer { number: Int = 0 }
-
-fn Requeuer.rename(edit self) fails io.Error {
-  top = io.Folder.open_to_edit("t")
-  (from, to) = ("queue-{@number.zero_pad(4)}", "queue-{(@number + 1).zero_pad(4)}")
-  expect FileControl.rename_new_in(top.handle, from, top.handle, to) == :done
-  @number += 1
-}
-
-Requeuer is Notes {
-  fn tell(edit self, note: Note) {
-    Notes.tell(note)
-    if note is :pass_done(estimate) and estimate.pass <= 100 {
-      sim.block_core(1s)
-      @rename() catch e { panic("the fake disk failed: {e}") }
-    }
-  }
-}
-
 test "the listing ends while a large folder keeps being renamed" {
   for number in 0..30 { Fs.write_file("t/queue-0000/{number}", "") }
   Fs.write_file("t/users/ann", "")
-  with Notes = Requeuer {} { expect list(Order { by: each(:name, :size) }) == :shifted }
+  with Meddler = Script(:after_each_pass, [:move_queue("t")]) {
+    expect list(Order { by: each(:name, :size) }) == :shifted
+  }
+
   expect printed_lines().size < 200 and printed_lines().any(line => line.ends_with("t/users/ann"))
 }
 
@@ -756,7 +684,7 @@ WrongTimes is FileInfo {
 test "the listing ends while files pour in whose times are wrong, or can't be read" {
   for number in 0..30 { Fs.write_file("t/orders/-{number}", "") }
   Fs.write_file("t/users/ann", "")
-  with Notes = Arrivals { folder: "t/orders" } {
+  with Meddler = Script(:after_each_pass, [:add(Arrivals { folder: "t/orders" })]) {
     with FileInfo = WrongTimes { skew: each(none, 3600, -3600) } {
       expect list(Order { by: :name }) == :shifted
     }
@@ -792,9 +720,11 @@ test "whatever the times say, the listing's length is bounded by the tree that i
 
   outcome = with FileInfo = WrongTimes { skew: seconds } {
     if each(false, true) {
-      with Notes = Arrivals { folder, naming, is_queue } { list(order) }
+      with Meddler = Script(:after_each_pass, [:add(Arrivals { folder, naming, is_queue })]) {
+        list(order)
+      }
     } else {
-      with Notes = Requeuer {} { list(order) }
+      with Meddler = Script(:after_each_pass, [:move_queue("t")]) { list(order) }
     }
   }
 
@@ -828,12 +758,9 @@ test "giving up spares what comes before and after each flood" {
   // With all of the keys in the sample, the listing knows just how far it has come.
   order = Order { by: :name }
   before = rows_on_disk(order)
-  with Notes = Arrivals { folder: "t/b-orders" } {
-    with Notes = Arrivals { folder: "t/d-orders" } {
-      with FileInfo = WrongTimes { skew: 3600 } {
-        expect list(order, Budget { ..tiny, sample: 10_000 }) == :shifted
-      }
-    }
+  floods = ["t/b-orders", "t/d-orders"].map(folder => Edit.add(Arrivals { folder }))
+  with Meddler = Script(:after_each_pass, floods), FileInfo = WrongTimes { skew: 3600 } {
+    expect list(order, Budget { ..tiny, sample: 10_000 }) == :shifted
   }
 
   rows = printed_rows(order)
@@ -959,7 +886,7 @@ test "with slashes, a changing tree never goes backward, loses no steady entry, 
 
 test "a shifted range's ends have their slashes, and a changed folder's name doesn't" {
   for number in 10..40 { io.make_folders("t/a/{number}") }
-  with Notes = Writer { files: [("t/a/10/new", ""), ("t/a/20-new", "")] } {
+  with Meddler = Script(:after_first_pass, [:write("t/a/10/new", ""), :write("t/a/20-new", "")]) {
     expect list(Order { by: :name }, Budget { ..tiny, range_starts: 10_000 }, slashes) == :shifted
   }
 
@@ -968,30 +895,20 @@ test "a shifted range's ends have their slashes, and a changed folder's name doe
   expect Notes.told.any(note => note is :folder_changed(_, path, _) and path == "t/a")
 }
 
-// Puts a file in place of the empty folder t/0 once the first pass is over.
-data Replacer {}
-
-Replacer is Notes {
-  fn tell(self, note: Note) {
-    if note is :pass_done(estimate) and estimate.pass == 1 {
-      top = io.Folder.open_to_edit("t") catch e { panic("the fake disk failed: {e}") }
-      _ = FileControl.remove_in(top.handle, "0")
-      Fs.write_file("t/0", "")
-    }
-  }
-}
-
 test "a folder that turns into a file is a change, if its line said that it was a folder" {
   io.make_folders("t/0")
   for number in 1..30 { Fs.write_file("t/{number}", "") }
   (wish, outcome) = each((Wish {}, Outcome.exact), (slashes, Outcome.shifted))
-  with Notes = Replacer {} { expect list(Order { by: :name }, tiny, wish) == outcome }
+  with Meddler = Script(:after_first_pass, [:remove("t", "0"), :write("t/0", "")]) {
+    expect list(Order { by: :name }, tiny, wish) == outcome
+  }
 }
 
 test "catching up leaves out new folders, and keeps the old ones with their slashes" {
   for number in 0..20 { Fs.write_file("t/orders/-{number}", "") }
   io.make_folders("t/orders/old")
-  with Notes = Arrivals { folder: "t/orders", are_folders: true } {
+  with Meddler =
+      Script(:after_each_pass, [:add(Arrivals { folder: "t/orders", are_folders: true })]) {
     expect list(Order { by: :name }, tiny, slashes) == :shifted
   }
 

@@ -4,16 +4,11 @@ import time
 import ../budget { Budget }
 import ../lines { Format }
 import ../listing { Outcome, Report }
-import ../notes { Note, Notes }
+import ../notes { Notes }
 import ../order { Order }
 import ../walker
+import ./fakes { FakeNotes, Tap }
 import ./model { Row, Wish }
-
-pub shared type FakeNotes { pub told: List<Note> = [] }
-
-pub FakeNotes is Notes {
-  fn tell(edit self, note: Note) { @told.push(note) }
-}
 
 with Stdout = FakeStdout.new(), Notes = FakeNotes {}
 
@@ -33,14 +28,16 @@ pub fn report_on(
   wish: Wish = Wish {},
   wants_total: Bool = false,
 ) -> Report {
-  listing.print_tree(
-    "t",
-    Format.new(order, "t"),
-    budget,
-    wish.choices(),
-    wants_total: wants_total,
-    has_slashes: wish.has_slashes,
-  )
+  with FileInfo, Notes = Tap {} {
+    listing.print_tree(
+      "t",
+      Format.new(order, "t"),
+      budget,
+      wish.choices(),
+      wants_total: wants_total,
+      has_slashes: wish.has_slashes,
+    )
+  }
 }
 
 pub fn list(order: Order, budget: Budget = tiny, wish: Wish = Wish {}) -> Outcome {
