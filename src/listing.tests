@@ -12,8 +12,10 @@ import ./choices { Kind }
 import ./notes { Note, Notes, ShiftedRange }
 import ./order { Order }
 import ./walker
-import ./helpers/fakes { FakeNotes, Meddler, Nobody }
-import ./helpers/meddlers { Arrivals, Edit, Naming, Script, arrivals_per_round }
+import ./helpers/fakes { FakeNotes, FlawedDisk, Meddler, Nobody, Skew }
+import ./helpers/meddlers {
+  Arrivals, Edit, Move, Naming, RandomMeddler, Script, arrivals_per_round,
+}
 import ./helpers/model { Row, Wish, in_order, rows_on_disk, slashes, total_on_disk }
 import ./helpers/runs {
   expect_shifts_cover, list, printed_lines, printed_rows, report_on, row_of, tiny,
@@ -59,66 +61,6 @@ test "with choices, it's the full listing less the unchosen lines" (
 
 // Changing trees
 
-// Changes the tree just before some of the program's reads, and tracks which rows never changed.
-shared type RandomMeddler {
-  order: Order,
-  wish: Wish,
-  rng: random.Rng,
-  changes_left: Int,
-  steady: List<Row>,
-  may_replace_top: Bool,
-  walks_begun: Int = 0,
-  has_changed_during_check: Bool = false,
-}
-
-// A listing of one pass doesn't announce its check. It's then the second walk.
-fn RandomMeddler.is_check_begun(self) -> Bool {
-  Notes.told.any(note => note is :checking(_, _))
-    or (@walks_begun == 2 and not Notes.told.any(note => note is :pass_done(_)))
-}
-
-fn RandomMeddler.meddle(edit self) {
-  if @changes_left == 0 or @rng.below(12) > 0 { return }
-  @changes_left -= 1
-  if @is_check_begun() { @has_changed_during_check = true }
-  rows = {
-    if @may_replace_top and @rng.below(3) == 0 {
-      replace_top_at_random(edit @rng, "old-{@changes_left}")
-      @steady.clear()
-    } else {
-      change_at_random(edit @rng)
-    }
-
-    rows_on_disk(@order, @wish)
-  } catch e {
-    panic("the fake disk failed: {e}")
-  }
-
-  @steady.retain(row => rows.has(row))
-}
-
-RandomMeddler is FileInfo {
-  fn read_names(edit self, folder: system.OpenFile, start: Bool) -> FileInfo.read_names {
-    @meddle()
-    FileInfo.read_names(folder, start)
-  }
-
-  fn stat(edit self, at: system.At, follow: Bool) -> FileInfo.stat {
-    @meddle()
-    FileInfo.stat(at, follow)
-  }
-
-  // The walker asks this as it enters the top, which the first pass and the check always do.
-  fn real_path_of(edit self, file: system.OpenFile) -> FileInfo.real_path_of {
-    @walks_begun += 1
-    FileInfo.real_path_of(file)
-  }
-
-  forward stat_of, id_of, open_parent, read_folder, read_link_in, disk_space, get_attribute
-  forward read_attributes, check_access, has_writer_in, take_cause, forget_causes
-  forward are_new_files_private
-}
-
 type ChangeCount = Int where 1 <= it <= 20
 
 test "a changing tree never goes backward, loses no steady entry, and is reported" (
@@ -156,7 +98,7 @@ fn expect_rules_hold(
   var rng = random.new(seed)
   make_tree(edit rng, 30)
   steady = rows_on_disk(order, wish)
-  with FileInfo = RandomMeddler {
+  with Meddler = RandomMeddler {
     order,
     wish,
     rng,
@@ -169,11 +111,10 @@ fn expect_rules_hold(
 
     rows = printed_rows(order)
     expect rows == in_order(order, rows) and Set.of(rows).size == rows.size
-    expect FileInfo.steady.all(row => rows.has(row))
+    expect Meddler.steady.all(row => rows.has(row))
 
     // A change that's made behind the check's back can't be noticed.
-    if FileInfo.has_changed_during_check { return }
-    FileInfo.changes_left = 0
+    if Meddler.has_changed_during_check { return }
     expect_shifts_cover(rows, in_order(order, rows_on_disk(order, wish)), outcome)
   }
 }
@@ -298,40 +239,13 @@ test "a pass names only so many changed folders, and counts the rest" {
 
 // Folders that move while they're being found
 
-// Renames t/queue-0 to the next number, each time that its name has just been read.
-shared type Renamer { number: Int = 0 }
-
-fn Renamer.rename(edit self) fails io.Error {
-  parent = io.Folder.open_to_edit("t")
-  (from, to) = ("queue-{@number}", "queue-{@number + 1}")
-  _ = FileControl.rename_new_in(parent.handle, from, parent.handle, to)
-  @number += 1
-}
-
-Renamer is FileInfo {
-  fn read_names(edit self, folder: system.OpenFile, start: Bool) -> FileInfo.read_names {
-    answer = FileInfo.read_names(folder, start)
-    if start
-        and answer is :ok(entries)
-        and entries.any(entry => entry.text() == "queue-{@number}") {
-      @rename() catch e { panic("the fake disk failed: {e}") }
-    }
-
-    answer
-  }
-
-  forward stat, stat_of, id_of, open_parent, read_folder, read_link_in, disk_space, get_attribute
-  forward read_attributes, check_access, has_writer_in, real_path_of, take_cause, forget_causes
-  forward are_new_files_private
-}
-
 test "a folder that's renamed in every pass doesn't go missing with exit code 0" {
-  for path in ["t/shop/a.jpg", "t/queue-0/1.json"] { Fs.write_file(path, "") }
-  with FileInfo = Renamer {} {
+  for path in ["t/shop/a.jpg", "t/queue-0000/1.json"] { Fs.write_file(path, "") }
+  with Meddler = Script(:after_queue_is_named, [:move_queue("t", :renamed)]) {
     expect list(Order { by: each(:size, :name) }, tiny, Wish { kind: :file }) == :shifted
   }
 
-  expect Notes.told == [:vanished(2, "t/queue-1")]
+  expect Notes.told == [:vanished(2, "t/queue-0001")]
 }
 
 // Makes the next read of the top give the names of folders that aren't there.
@@ -366,78 +280,13 @@ test "it's no matter if the folder is excluded, or if only an earlier pass can't
 }
 
 test "something that can't be read takes precedence over a folder that can't be found" {
-  for path in ["t/locked/secret", "t/queue-0/1.json"] { Fs.write_file(path, "") }
+  for path in ["t/locked/secret", "t/queue-0000/1.json"] { Fs.write_file(path, "") }
   file_details.chmod("t/locked", 0)
-  with FileInfo = Renamer {} {
+  with Meddler = Script(:after_queue_is_named, [:move_queue("t", :renamed)]) {
     expect list(Order { by: :name }, tiny, Wish { kind: :file }) == :incomplete
   }
 
-  expect Notes.told.has(:vanished(2, "t/queue-1"))
-}
-
-// How a folder's files come to be under its next name.
-type Move = renamed | replaced_by_file | replaced_by_link | emptied_and_removed
-
-// Moves a queue to its next number, just before one read of each walk.
-shared type Mover {
-  parent: Text,
-  move: Move,
-  reads_first: Int,
-  hides_kinds: Bool,
-  reads: Int = 0,  // in this walk
-  number: Int = 0,
-}
-
-fn Mover.move_queue(edit self) fails io.Error {
-  parent = io.Folder.open_to_edit(system.any_path(@parent))
-  (from, to) = ("queue-{@number}", "queue-{@number + 1}")
-  @number += 1
-  if @move == :emptied_and_removed {
-    Fs.folders["{@parent}/{to}"] = true
-    (emptied, filled) = (parent.subfolder(from), parent.subfolder(to))
-    for name in ["a1", "sub"] {
-      expect FileControl.rename_new_in(emptied.handle, name, filled.handle, name) == :done
-    }
-
-    expect FileControl.remove_folder_in(parent.handle, from) == :done
-    return
-  }
-
-  expect FileControl.rename_new_in(parent.handle, from, parent.handle, to) == :done
-  if @move == :replaced_by_file { Fs.write_file("{@parent}/{from}", "") }
-  if @move == :replaced_by_link { _ = FileControl.any_link_in(to, parent.handle, from) }
-}
-
-fn Mover.count_read(edit self) {
-  if @reads == @reads_first {
-    @move_queue() catch e { panic("the fake disk failed: {e}") }
-  }
-
-  @reads += 1
-}
-
-Mover is FileInfo {
-  fn read_names(edit self, folder: system.OpenFile, start: Bool) -> FileInfo.read_names {
-    @count_read()
-    answer = FileInfo.read_names(folder, start)
-    if not @hides_kinds { return answer }
-    :ok(entries) = answer else return answer
-    :ok(entries.map(entry => unix.Entry { name: entry.name, kind: :unknown }))
-  }
-
-  fn stat(edit self, at: system.At, follow: Bool) -> FileInfo.stat {
-    @count_read()
-    FileInfo.stat(at, follow)
-  }
-
-  fn real_path_of(edit self, file: system.OpenFile) -> FileInfo.real_path_of {
-    @reads = 0
-    FileInfo.real_path_of(file)
-  }
-
-  forward stat_of, id_of, open_parent, read_folder, read_link_in, disk_space, get_attribute
-  forward read_attributes, check_access, has_writer_in, take_cause, forget_causes
-  forward are_new_files_private
+  expect Notes.told.has(:vanished(2, "t/queue-0001"))
 }
 
 type EarlyRead = Int where 0 <= it <= 15
@@ -455,13 +304,13 @@ test "whenever a folder moves, exit code 0 means that its files were listed" (
   var rng = random.new(seed)
   make_tree(edit rng, rng.below(4))
   parent = random_folder(edit rng)
-  for path in ["a1", "sub/a2"] { Fs.write_file("{parent}/queue-0/{path}", "") }
+  for path in ["a1", "sub/a2"] { Fs.write_file("{parent}/queue-0000/{path}", "") }
 
   // Neither the queue's own line is chosen, nor what takes its place.
   wish = Wish { kind: each(Kind.file, none), wants_names: true }
   count = rows_on_disk(order, wish).size
-  outcome = with FileInfo = Mover { parent, move, reads_first, hides_kinds } {
-    list(order, tiny, wish)
+  outcome = with Meddler = Script(:before_read(reads_first), [:move_queue(parent, move)]) {
+    with FileInfo = FlawedDisk { hides_kinds } { list(order, tiny, wish) }
   }
 
   expect outcome == :shifted or (outcome == :exact and printed_lines().size == count)
@@ -499,28 +348,6 @@ test "only so many problems are named" {
   expect Notes.told.count(note => note is :more_left_out) == 1
 }
 
-// Makes one of the program's reads fail, as a damaged disk would.
-shared type Saboteur { reads_left: Int }
-
-fn Saboteur.strikes(edit self) -> Bool {
-  @reads_left -= 1
-  @reads_left == -1
-}
-
-Saboteur is FileInfo {
-  fn read_names(edit self, folder: system.OpenFile, start: Bool) -> FileInfo.read_names {
-    if @strikes() { :failed(:other) } else { FileInfo.read_names(folder, start) }
-  }
-
-  fn stat(edit self, at: system.At, follow: Bool) -> FileInfo.stat {
-    if @strikes() { :failed(:other) } else { FileInfo.stat(at, follow) }
-  }
-
-  forward stat_of, id_of, open_parent, read_folder, read_link_in, disk_space, get_attribute
-  forward read_attributes, check_access, has_writer_in, real_path_of, take_cause, forget_causes
-  forward are_new_files_private
-}
-
 type ReadCount = Int where 0 <= it <= 200
 
 test "a read that fails in any pass is named, and costs only what's at or below its path" (
@@ -531,10 +358,10 @@ test "a read that fails in any pass is named, and costs only what's at or below 
   var rng = random.new(seed)
   make_tree(edit rng, 30)
   on_disk = in_order(order, rows_on_disk(order))
-  with FileInfo = Saboteur { reads_left: reads_first } {
+  with FileInfo = FlawedDisk { failing_read: reads_first } {
     outcome = list(order)
     rows = printed_rows(order)
-    if FileInfo.reads_left >= 0 {
+    if FileInfo.reads <= reads_first {
       expect outcome == :exact and rows == on_disk
       return
     }
@@ -548,29 +375,10 @@ test "a read that fails in any pass is named, and costs only what's at or below 
 
 // A folder that fills faster than it can be listed
 
-// Adds two batches of names at the end of the order whenever a pass begins.
-shared type Flood { count: Int = 0 }
-
-Flood is FileInfo {
-  fn read_names(edit self, folder: system.OpenFile, start: Bool) -> FileInfo.read_names {
-    if start {
-      for _ in 0..20 {
-        Fs.write_file("t/{@count.zero_pad(6)}", "")
-        @count += 1
-      }
-    }
-
-    FileInfo.read_names(folder, start)
-  }
-
-  forward stat, stat_of, id_of, open_parent, read_folder, read_link_in, disk_space, get_attribute
-  forward read_attributes, check_access, has_writer_in, real_path_of, take_cause, forget_causes
-  forward are_new_files_private
-}
-
 test "the listing ends, however fast new entries arrive" {
   io.make_folders("t")
-  with FileInfo = Flood {} { _ = list(Order { by: :name }) }
+  two_batches = Arrivals { folder: "t", per_round: 20 }
+  with Meddler = Script(:before_each_folder, [:add(two_batches)]) { _ = list(Order { by: :name }) }
   expect 20 <= printed_lines().size <= 30
 }
 
@@ -598,32 +406,14 @@ test "a file that was stamped by a fast clock isn't taken for a new one" {
   expect printed_lines().last() == "t/users/ann"
 }
 
-// Adds many files to the top just after the first pass has read its names.
-shared type EarlyFlood { is_over: Bool = false }
-
-EarlyFlood is FileInfo {
-  fn read_names(edit self, folder: system.OpenFile, start: Bool) -> FileInfo.read_names {
-    answer = FileInfo.read_names(folder, start)
-    if answer is :ok([]) and not @is_over {
-      @is_over = true
-      sim.block_core(1s)
-      for number in 0..300 { Fs.write_file("t/{number % 30}-{number}", "") }
-      sim.block_core(1s)
-    }
-
-    answer
-  }
-
-  forward stat, stat_of, id_of, open_parent, read_folder, read_link_in, disk_space, get_attribute
-  forward read_attributes, check_access, has_writer_in, real_path_of, take_cause, forget_causes
-  forward are_new_files_private
-}
-
 test "catching up also leaves out what was made behind the first pass, and nothing older" {
   for number in 0..30 { Fs.write_file("t/{number}", "") }
   order = Order { by: :name }
   before = rows_on_disk(order)
-  with FileInfo = EarlyFlood {} { expect list(order) == :shifted }
+  flood = List.filled_by(300, number => Edit.write("t/{number % 30}-{number}", ""))
+  with Meddler = Script(:after_first_folder, [Edit.wait] + flood + [Edit.wait]) {
+    expect list(order) == :shifted
+  }
 
   rows = printed_rows(order)
   expect rows.size <= 3 * 30 + 10 and before.all(row => rows.has(row))
@@ -657,43 +447,24 @@ test "wherever entries arrive, the listing's length is bounded by the tree that 
 test "the listing ends while a large folder keeps being renamed" {
   for number in 0..30 { Fs.write_file("t/queue-0000/{number}", "") }
   Fs.write_file("t/users/ann", "")
-  with Meddler = Script(:after_each_pass, [:move_queue("t")]) {
+  with Meddler = Script(:after_each_pass, [:move_queue("t", :renamed)]) {
     expect list(Order { by: each(:name, :size) }) == :shifted
   }
 
   expect printed_lines().size < 200 and printed_lines().any(line => line.ends_with("t/users/ann"))
 }
 
-// Shows each entry's time of last change as so many seconds off, or with none, refuses to show it.
-data WrongTimes { skew: Int? }
-
-WrongTimes is FileInfo {
-  fn stat(self, at: system.At, follow: Bool) -> FileInfo.stat {
-    seconds = @skew else return :failed(:denied)
-    answer = FileInfo.stat(at, follow)
-    :ok(found) = answer else return answer
-    changed = FileTime.from_seconds(found.changed.seconds + seconds, found.changed.subsecond_nanos)
-    :ok(unix.Metadata { ..found, changed })
-  }
-
-  forward read_names, stat_of, id_of, open_parent, read_folder, read_link_in, disk_space
-  forward get_attribute, read_attributes, check_access, has_writer_in, real_path_of, take_cause
-  forward forget_causes, are_new_files_private
-}
-
 test "the listing ends while files pour in whose times are wrong, or can't be read" {
   for number in 0..30 { Fs.write_file("t/orders/-{number}", "") }
   Fs.write_file("t/users/ann", "")
   with Meddler = Script(:after_each_pass, [:add(Arrivals { folder: "t/orders" })]) {
-    with FileInfo = WrongTimes { skew: each(none, 3600, -3600) } {
+    with FileInfo = FlawedDisk { skew: each(:unreadable, :ahead, :behind) } {
       expect list(Order { by: :name }) == :shifted
     }
   }
 
   expect printed_lines().size < 200 and printed_lines().last() == "t/users/ann"
 }
-
-type Skew = sound | ahead | behind | unreadable
 
 test "whatever the times say, the listing's length is bounded by the tree that it began with" (
   order: Order,
@@ -711,21 +482,9 @@ test "whatever the times say, the listing's length is bounded by the tree that i
   for path in [folder, "t/queue-0000"] { io.make_folders(system.any_path(path)) }
   before = rows_on_disk(order)
 
-  seconds: Int? = match skew {
-    :sound => 0
-    :ahead => 3600
-    :behind => -3600
-    :unreadable => none
-  }
-
-  outcome = with FileInfo = WrongTimes { skew: seconds } {
-    if each(false, true) {
-      with Meddler = Script(:after_each_pass, [:add(Arrivals { folder, naming, is_queue })]) {
-        list(order)
-      }
-    } else {
-      with Meddler = Script(:after_each_pass, [:move_queue("t")]) { list(order) }
-    }
+  flood: Edit = each(:move_queue("t", :renamed), :add(Arrivals { folder, naming, is_queue }))
+  outcome = with Meddler = Script(:after_each_pass, [flood]), FileInfo = FlawedDisk { skew } {
+    list(order)
   }
 
   rows = printed_rows(order)
@@ -759,7 +518,7 @@ test "giving up spares what comes before and after each flood" {
   order = Order { by: :name }
   before = rows_on_disk(order)
   floods = ["t/b-orders", "t/d-orders"].map(folder => Edit.add(Arrivals { folder }))
-  with Meddler = Script(:after_each_pass, floods), FileInfo = WrongTimes { skew: 3600 } {
+  with Meddler = Script(:after_each_pass, floods), FileInfo = FlawedDisk { skew: :ahead } {
     expect list(order, Budget { ..tiny, sample: 10_000 }) == :shifted
   }
 
@@ -788,30 +547,13 @@ test "the total is exactly that of the lines, and changes none of them" (
   expect printed_rows(order) == rows
 }
 
-// Takes the listed folder away once it's been read to its end, before any line is printed.
-data Remover {}
-
-Remover is FileInfo {
-  fn read_names(self, folder: system.OpenFile, start: Bool) -> FileInfo.read_names {
-    answer = FileInfo.read_names(folder, start)
-    if answer is :ok([]) {
-      move_top_aside("gone") catch e { panic("the fake disk failed: {e}") }
-    }
-
-    answer
-  }
-
-  forward stat, stat_of, id_of, open_parent, read_folder, read_link_in, disk_space, get_attribute
-  forward read_attributes, check_access, has_writer_in, real_path_of, take_cause, forget_causes
-  forward are_new_files_private
-}
-
 test "the total is of the entries as they were read, though they're gone when they're printed" {
   for number in 0..5 { Fs.write_file("t/{number}", "x".repeat(number * 3000)) }
   order = Order { by: each(:name, :age, :size), is_reversed: each(false, true) }
   total = total_on_disk(rows_on_disk(order))
 
-  with FileInfo = Remover {} {
+  // The listed folder is taken away before any line is printed.
+  with Meddler = Script(:after_first_folder, [:move_top_to("gone")]) {
     expect report_on(order, wants_total: true) == Report { outcome: :shifted, total }
   }
 
