@@ -8,6 +8,7 @@ import ./batch { Batch, Window }
 import ./branches { Branches }
 import ./budget { Budget }
 import ./choices { Choices }
+import ./folder_notes { FolderNotes }
 import ./ledger { Ledger, Shift }
 import ./lines { Format }
 import ./notes { Notes, ShiftedRange }
@@ -28,9 +29,6 @@ pub table Outcome | exit_code: u8 {
 // `total` is of the lines that were printed, if it was wanted.
 pub data Report { outcome: Outcome, total: Total? }
 
-// In each pass. A busy tree would otherwise bury the other notes.
-const max_folders_named = 10
-
 // What a pass is for. The first one lists a batch as it surveys. One that catches up lists a batch
 // too, but leaves out what has been made or changed since the survey began.
 table Purpose | may_skip: Bool {
@@ -49,13 +47,12 @@ type Listing {
   printer: Printer,
   ledger: Ledger,
   problems: Problems,
+  folder_notes: FolderNotes,  // of this pass
   progress: Progress,
-  seed: u64,                   // for hashing keys, so that nobody can choose names that hash alike
-  folders_changed: Int = 0,    // in this pass
-  folders_vanished: Size = 0,  // in the check
-  key: List<u8> = [],          // the current entry's
-  tag: List<u8> = [],          // its room, if there's a total
-  total: Total?,               // of the lines printed so far, if it's wanted
+  seed: u64,           // for hashing keys, so that nobody can choose names that hash alike
+  key: List<u8> = [],  // the current entry's
+  tag: List<u8> = [],  // its room, if there's a total
+  total: Total?,       // of the lines printed so far, if it's wanted
   started_at: FileTime,
   has_given_up: Bool = false,
 
@@ -112,6 +109,7 @@ pub fn print_tree(
     printer: Printer.new(format),
     ledger: Ledger.new(budget.range_starts),
     problems: Problems.new(),
+    folder_notes: FolderNotes.new(pass: 0),
     progress: Progress.new(),
     seed: Random.bytes(8).load_le64(0),
     total: if wants_total { Total {} } else { none },
@@ -277,10 +275,10 @@ fn Listing.walk(edit self, purpose: Purpose) {
   }
 
   claim if has_met_problem() or not (old @problems).is_empty() { not @problems.is_empty() }
-  claim if purpose == :check and has_met_vanished() { @folders_vanished > 0 }
+  claim if purpose == :check and has_met_vanished() { @folder_notes.has_vanished() }
 
   @progress.begin_pass()
-  @folders_changed = 0
+  @folder_notes = FolderNotes.new(@progress.pass)
   @walker.start()
   while @walker.next() is some(step) {
     // No step moves the end of the window that's kept, or takes back what the survey has seen.
@@ -305,7 +303,8 @@ fn Listing.walk(edit self, purpose: Purpose) {
       }
       :folder => @visit_folder(purpose)
       :left => @leave_folder()
-      :vanished => if purpose == :check { @tell_vanished() }
+      // The other passes may have missed this folder too, and then no range would show it.
+      :vanished => if purpose == :check { @folder_notes.add_vanished(@format, @walker.path) }
       :problem(problem) => {
         @problems.add(@format, @walker.path, problem)
         @branches.add_unknown()
@@ -313,9 +312,7 @@ fn Listing.walk(edit self, purpose: Purpose) {
     }
   }
 
-  if @folders_changed > max_folders_named {
-    Notes.tell(:more_folders_changed(@progress.pass, @folders_changed - max_folders_named))
-  }
+  @folder_notes.finish()
 }
 
 fn Listing.visit_entry(edit self, rank: Rank, room: Room?, purpose: Purpose) {
@@ -356,18 +353,7 @@ fn Listing.visit_folder(edit self, purpose: Purpose) {
 
 fn Listing.leave_folder(edit self) {
   change = @branches.leave(@walker.path, @progress.pass) else return
-  @folders_changed += 1
-  if @folders_changed <= max_folders_named {
-    Notes.tell(:folder_changed(@progress.pass, @format.path_text(@walker.path), change))
-  }
-}
-
-// The other passes may have missed this folder too, and then no range would show it.
-fn Listing.tell_vanished(edit self) {
-  @folders_vanished += 1
-  if @folders_vanished <= max_folders_named {
-    Notes.tell(:vanished(@progress.pass, @format.path_text(@walker.path)))
-  }
+  @folder_notes.add_changed(@format, @walker.path, change)
 }
 
 fn Listing.print_batch(edit self) {
@@ -410,14 +396,10 @@ fn Listing.check(edit self) -> Outcome {
   shows_progress = @progress.pass > 1  // A small listing with nothing wrong is silent.
   if shows_progress { Notes.tell(:checking(@progress.pass, @printer.count)) }
   @walk(:check)
-  if @folders_vanished > max_folders_named {
-    Notes.tell(:more_vanished(@progress.pass, @folders_vanished - max_folders_named))
-  }
-
   @ledger.each_shift(shift => @tell_shift(shift))
 
   if not @problems.is_empty() { return :incomplete }
-  if @ledger.has_shifts() or @folders_vanished > 0 or @has_given_up { return :shifted }
+  if @ledger.has_shifts() or @folder_notes.has_vanished() or @has_given_up { return :shifted }
   if shows_progress { Notes.tell(:nothing_shifted) }
   :exact
 }
