@@ -51,6 +51,9 @@ pub type Batch {
   // Each key still has a tag that it was offered with.
   claim every item in @keys.tagged_items() { @offered_with_tags.has(item) }
 
+// The most keys that it can hold.
+pub spec fn Batch.capacity(self) -> Int { @keys.key_room }
+
 pub spec fn Batch.has_missed(self, key: [u8]) -> Bool {
   @window.includes(key) and not @offered.has(key)
 }

@@ -8,6 +8,7 @@ import ./batch { Batch, Window }
 import ./branches { Branches }
 import ./budget { Budget }
 import ./choices { Choices }
+import ./ending { Plan }
 import ./folder_notes { FolderNotes }
 import ./ledger { Ledger, Shift }
 import ./lines { Format }
@@ -75,6 +76,12 @@ spec fn Listing.has_surveyed(self, keys: [List<u8>]) -> Bool {
   every key in keys { key <= @survey.last_key }
 }
 
+// The exit code's claim in main.stet needs a wanted total to reach the report. Printing edits
+// `total`, so each function and loop on the way there has to say that it's still present.
+spec fn Listing.keeps_total_of(self, earlier: Listing) -> Bool {
+  (@total is none) == (earlier.total is none)
+}
+
 spec fn has_met_problem() -> Bool { Walker.next returned some(:problem(_)) }
 spec fn has_met_vanished() -> Bool { Walker.next returned some(:vanished) }
 
@@ -137,11 +144,16 @@ fn Listing.print_in_passes(edit self) {
   }
 
   // Whatever the tree and the clocks do, the first pass and the allowance bound the listing.
-  claim @printer.count <= 5 * @survey.count + 3 * @batch.keys.key_room
+  claim @printer.count <= 5 * @survey.count + 3 * @batch.capacity()
+
+  // Nothing is given up at a length that the unchanged entries could account for.
+  claim before Listing.give_up(listing, _) {
+    listing.printer.count > 3 * listing.survey.count + listing.batch.capacity()
+  }
 
   claim if has_met_problem() { not @problems.is_empty() }
   claim if Listing.give_up called { @has_given_up }
-  claim (@total is none) == (old @total is none)
+  claim @keeps_total_of(old self)
 
   @walk(:survey)
   @owed = proof_only(@batch.offered)
@@ -149,22 +161,22 @@ fn Listing.print_in_passes(edit self) {
   @end_pass()
 
   var purpose = Purpose.list
-  while @next_window() is some(window) {
+  while ending.plan_next_pass(@survey, @batch, @printer.count) is some(plan) {
     invariant purpose != :survey and @is_up_to_date() and @has_surveyed(@owed)
-    invariant (@total is none) == (old @total is none)
+    invariant @keeps_total_of(old self)
 
     // A pass adds a batch at most. One that begins beyond the most that's allowed is the last.
-    invariant @printer.count <= 5 * @survey.count + 3 * @batch.keys.key_room
-    invariant @printer.count <= 5 * @survey.count + 2 * @batch.keys.key_room
+    invariant @printer.count <= 5 * @survey.count + 3 * @batch.capacity()
+    invariant @printer.count <= 5 * @survey.count + 2 * @batch.capacity()
       or @batch.window.ends_after(@survey.last_key)
 
-    @estimate_rest(window.from)
-    if purpose == :list and @is_outrun() {
+    @estimate_rest(plan.window.from)
+    if purpose == :list and plan.catches_up {
       Notes.tell(:catching_up(@progress.pass))
       purpose = :catch_up
     }
 
-    @fill_batch(window, purpose)
+    @fill_batch(plan, purpose)
     @end_pass()
   }
 }
@@ -175,8 +187,8 @@ fn Listing.end_pass(edit self) {
   }
 
   claim if succeeds { @is_up_to_date() }
-  claim @printer.count <= old @printer.count + @batch.keys.key_room
-  claim (@total is none) == (old @total is none)
+  claim @printer.count <= old @printer.count + @batch.capacity()
+  claim @keeps_total_of(old self)
 
   // A key only stops being owed if the pass for its window didn't offer it.
   claim @owed == (old @owed).filter(key => not @batch.has_missed(key))
@@ -192,64 +204,22 @@ fn Listing.end_pass(edit self) {
   }
 }
 
-// Returns none when the listing is done.
-fn Listing.next_window(self) -> Window? {
-  claim if result is some(window) {
-    @batch.window.until == window.from and window.from <= @survey.last_key
-  } else {
-    @batch.window.ends_after(@survey.last_key)
-  }
-
-  from = try @batch.window.until
-
-  // All that lies beyond arrived since the first pass, and may keep coming faster than it's listed.
-  if from > @survey.last_key { return none }
-  @survey.window_from(from, @batch.keys)
-}
-
-// Whether most of what's been listed came after the survey. At that rate the passes might never
-// end.
-fn Listing.is_outrun(self) -> Bool { @printer.count > 2 * @survey.count }
-
-// How far the listing has to have come, for the lines that it has printed. Catching up begins
-// within two lines for each surveyed entry and a batch, and the unchanged entries can add only one
-// more for each. Any lines beyond those are of new entries that pass for old, and every two of them
-// have to take the listing past one surveyed entry.
-fn Listing.place_due(self) -> List<u8> {
-  claim if @printer.count > 5 * @survey.count + @batch.keys.key_room { result > @survey.last_key }
-
-  excess = @printer.count - (3 * @survey.count + @batch.keys.key_room)
-  @survey.place_after(excess.ceil_div(2))
-}
-
-// Walks the tree for the planned window, unless the listing is due to be further on. Then it skips
-// ahead, by giving up all but the last batch before that place. What held it up is at the start of
-// that stretch, and the entries that were waiting come after.
-fn Listing.fill_batch(edit self, planned: Window, purpose: Purpose) {
-  proved require purpose != :survey and planned.from <= @survey.last_key
-  claim identical(@survey, old @survey) and @batch.keys.key_room == old @batch.keys.key_room
-  claim if @printer.count > 5 * @survey.count + @batch.keys.key_room {
-    @batch.window.ends_after(@survey.last_key)
-  }
-
+// Walks the tree for the planned window. A batch that keeps its last keys drops its first ones when
+// it's full, and no later pass goes back for those.
+fn Listing.fill_batch(edit self, plan: Plan, purpose: Purpose) {
+  proved require purpose != :survey
+  claim identical(@survey, old @survey) and @batch.capacity() == (old @batch).capacity()
+  claim if plan.keeps == :last { @batch.window.until == plan.window.until }
   claim every key in @owed {
-    (old @owed).has(key) and (key < planned.from or key >= @batch.window.from)
+    (old @owed).has(key) and (key < plan.window.from or key >= @batch.window.from)
   }
 
-  // Nothing is given up at a length that the unchanged entries could account for.
-  claim if Listing.give_up called { @printer.count > 3 * @survey.count + @batch.keys.key_room }
   claim if Listing.give_up called or old @has_given_up { @has_given_up }
   claim if has_met_problem() or not (old @problems).is_empty() { not @problems.is_empty() }
 
-  due = @place_due()
-  if planned.from < due {
-    @batch.start(Window { from: planned.from, until: due }, keeps: :last)
-  } else {
-    @batch.start(planned)
-  }
-
+  @batch.start(plan.window, plan.keeps)
   @walk(purpose)
-  if @batch.window.from != planned.from { @give_up(planned.from) }
+  if @batch.window.from != plan.window.from { @give_up(plan.window.from) }
 }
 
 // Gives up the keys from `first` to the start of the batch's window.
@@ -259,6 +229,9 @@ fn Listing.give_up(edit self, first: [u8]) {
 
   @has_given_up = true
   @owed = proof_only(@owed.filter(key => not (first <= key < @batch.window.from)))
+
+  // A batch only moves its window's start to the `key_after` the last key that it drops. This one
+  // has moved, so `key_before` gives back that key, which is an entry's and can be named.
   last = batch.key_before(@batch.window.from)
   Notes.tell(:gave_up(@progress.pass, @format.key_text(first), @format.key_text(last)))
 }
@@ -358,8 +331,8 @@ fn Listing.leave_folder(edit self) {
 
 fn Listing.print_batch(edit self) {
   claim @batch.window == old @batch.window and @batch.offered == old @batch.offered
-  claim @printer.count <= old @printer.count + @batch.keys.key_room
-  claim (@total is none) == (old @total is none)
+  claim @printer.count <= old @printer.count + @batch.capacity()
+  claim @keeps_total_of(old self)
 
   // It adds the keys that were offered and are in the window, and no others.
   claim every key: [u8] {
