@@ -3,7 +3,6 @@
 // was printed against the tree. ending.stet decides which passes there are.
 part listing/walk, listing/check
 
-import io
 import system { FileTime }
 import xxh
 import ./batch { Batch, Window }
