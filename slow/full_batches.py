@@ -4,18 +4,17 @@
 It takes some minutes. PROGRAM is the built program's full path.
 """
 import os
-import subprocess
 import sys
 import tempfile
 
 sys.path.insert(0, os.path.join(os.path.dirname(os.path.abspath(__file__)), "../test"))
-from common import become_large, make_chain, make_file, watch
+from common import become_large, make_chain, make_file, removing, watch
 
 SHORT_NAMES = 3_000_000  # At 128M, a batch has fewer slots than this.
 LONG_NAMES = 6000  # These make paths of 22 KB, which is about the longest that 40M takes.
 
 work = tempfile.mkdtemp()
-try:
+with removing(work):
     os.chdir(work)
     bottom = make_chain("shop/long", b"\x01" * 255, 87)
     for number in range(LONG_NAMES):
@@ -31,5 +30,3 @@ try:
             print(f"{memory_mb}M peaked at {resident} KB, which is {resident / memory_mb / 1024:.0%}")
             assert (code, lines) == (0, 1 + 87 + LONG_NAMES + SHORT_NAMES)
             assert resident <= memory_mb * 1024
-finally:
-    subprocess.run(["rm", "-rf", work])  # Not every way of cleaning up goes this deep.

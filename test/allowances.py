@@ -6,11 +6,12 @@ the real peak, this estimates the peak if the program touched all the memory tha
 """
 import os
 import subprocess
-from common import PROGRAM, become_large, make_chain, make_file, watch
+from common import PROGRAM, become_large, longest_path, make_chain, make_file, removing, watch
 
 FILES = 2200  # A batch has room for fewer than this many of the longest paths.
 
 
+@removing("long")
 def measure(memory_mb, path_size, options):
     """Returns the peaks for paths of about this size, in which every byte needs an escape."""
     depth = path_size // 256 - 1
@@ -29,12 +30,7 @@ def measure(memory_mb, path_size, options):
     code, lines, *peaks = watch(["long", "--memory", f"{memory_mb}M", *options], remove_once_listed)
     assert (code, lines) == (1, depth + FILES)
     os.close(bottom)
-    subprocess.run(["rm", "-rf", "long"], check=True)
     return peaks
-
-
-def longest_path(memory_mb):
-    return 3 * 1024 + memory_mb * 1024 * 1024 // 2048  # As NOTES.md gives it.
 
 
 def expect_all_fit(options, never_touched):
@@ -75,12 +71,9 @@ def expect_choices_fit():
             assert resident <= memory_mb * 1024
 
 
-try:
-    # Some address space is never touched, such as most of the stack's. It's the same at any allowance.
-    resident, reserved = measure(2, longest_path(2), [])
-    expect_all_fit([], reserved - resident)
-    become_large()
-    expect_all_fit(["--by", "age", "--reverse"], reserved - resident)
-    expect_choices_fit()
-finally:
-    subprocess.run(["rm", "-rf", "long"])  # Not every way of cleaning up goes this deep.
+# Some address space is never touched, such as most of the stack's. It's the same at any allowance.
+resident, reserved = measure(2, longest_path(2), [])
+expect_all_fit([], reserved - resident)
+become_large()
+expect_all_fit(["--by", "age", "--reverse"], reserved - resident)
+expect_choices_fit()

@@ -1,4 +1,5 @@
 """What the Python scripts share: running the built program, and a plain sort to compare it with."""
+import contextlib
 import os
 import select
 import subprocess
@@ -45,6 +46,11 @@ def watch(arguments, on_lines=lambda count: None):
                     lines += chunk.count(b"\n")
                     on_lines(lines)
     return program.returncode, lines, *peaks
+
+
+def longest_path(memory_mb):
+    """The most bytes that a path below the listed folder can have, as NOTES.md gives it."""
+    return 3 * 1024 + memory_mb * 1024 * 1024 // 2048
 
 
 def become_large():
@@ -104,3 +110,13 @@ def make_chain(top, name, depth):
     for _ in range(depth):
         handle = descend(handle, name)
     return handle
+
+
+@contextlib.contextmanager
+def removing(*tops):
+    """Removes these trees afterward, since not every way of cleaning up goes as deep as a chain."""
+    paths = [os.path.abspath(top) for top in tops]
+    try:
+        yield
+    finally:
+        subprocess.run(["rm", "-rf", *paths], check=True)

@@ -3,7 +3,7 @@
 import os
 import resource
 import subprocess
-from common import PROGRAM, make_chain, make_file
+from common import PROGRAM, make_chain, make_file, removing
 
 
 def full_disk():
@@ -25,7 +25,8 @@ def reader_gone():
     os.close(reading)
 
 
-def run(arguments, spoil):
+def run_spoiled(arguments, spoil):
+    """Returns the exit code and the listing. `spoil` is called in the child, before it starts."""
     done = subprocess.run([PROGRAM, "-m", "2M", *arguments], capture_output=True, preexec_fn=spoil)
     return done.returncode, done.stdout
 
@@ -35,14 +36,12 @@ os.mkdir("empty")
 os.mkdir("large")
 for number in range(3000):
     make_file(f"large/{number:0200}")
-os.close(make_chain("deep", "d" * 200, 21))
 
-try:
+with removing("deep"):
+    os.close(make_chain("deep", "d" * 200, 21))
     for top, usual_code in [("empty", 0), ("large", 0), ("deep", 3)]:
-        code, listing = run([top, "--total"], None)
+        code, listing = run_spoiled([top, "--total"], None)
         assert code == usual_code
         for spoil, lost_code in [(full_disk, 4), (room_for_part_of_a_line, 4), (not_open, 4), (reader_gone, 141)]:
-            assert run([top], spoil) == (usual_code, listing), (top, spoil)
-            assert run([top, "--total"], spoil) == (lost_code, listing), (top, spoil)
-finally:
-    subprocess.run(["rm", "-rf", "deep"])  # Not every way of cleaning up goes this deep.
+            assert run_spoiled([top], spoil) == (usual_code, listing), (top, spoil)
+            assert run_spoiled([top, "--total"], spoil) == (lost_code, listing), (top, spoil)

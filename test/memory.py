@@ -1,8 +1,7 @@
 #!/usr/bin/env python3
 """Lists trees that are shaped to strain each share of the least allowance."""
 import os
-import subprocess
-from common import descend, entries, full_sort, make_chain, make_file, run
+from common import descend, entries, full_sort, make_chain, make_file, removing, run
 
 
 def expect_full_sort(top, memory_mb):
@@ -15,7 +14,7 @@ def expect_full_sort(top, memory_mb):
 
 
 start = os.getcwd()
-try:
+with removing("all", "far", "deeper"):
     # As many levels as a path can have, and the longest paths, with every byte needing an escape.
     os.close(make_chain("all/deep", b"\x01", 2040))
     bottom = make_chain("all/long", b"\x01" * 255, 15)
@@ -60,5 +59,3 @@ try:
     code, lines, notes = run("deeper", "name", 2)
     assert code == 3 and len(lines) == 20 and "nested too deeply" in notes[0], notes
     expect_full_sort("deeper", 16)
-finally:
-    subprocess.run(["rm", "-rf", "all", "far", "deeper"], cwd=start)  # Not every way of cleaning up goes this deep.

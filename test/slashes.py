@@ -2,13 +2,11 @@
 """Lists folders with --slash, among names that sort on both sides of it, and gives `comm` the lines."""
 import os
 import subprocess
-from common import PROGRAM, entries, full_sort, make_chain, make_file, run
-
-LONGEST_PATH = 4096  # below the listed folder, at 2M
+from common import PROGRAM, entries, full_sort, longest_path, make_chain, make_file, removing, run
 
 
 def expect_only_slashes_differ(top, exit_code):
-    longest = len(f"{top}/") + LONGEST_PATH
+    longest = len(f"{top}/") + longest_path(2)
     found = [entry for entry in entries(top, slash=True) if len(entry[0].rstrip(b"/")) <= longest]
     for by in ["name", "age", "size"]:
         for reverse in [False, True]:
@@ -49,7 +47,7 @@ differences = subprocess.run(
 assert differences.stdout.decode() == f"\t{swapped}\n{swapped}/\n"
 
 # Folders whose paths are the longest that 2M takes, before their slashes, and one that's a byte over.
-try:
+with removing("long"):
     bottom = make_chain("long", b"\x01" * 254, 16)
     for number in range(300):
         os.mkdir(b"%016d" % number, dir_fd=bottom)
@@ -57,5 +55,3 @@ try:
     assert run("long", "age", 2, reverse=True, raw=False, more=["--slash"])[0] == 0
     os.mkdir(b"x" * 17, dir_fd=bottom)
     expect_only_slashes_differ("long", 3)
-finally:
-    subprocess.run(["rm", "-rf", "long"])  # Not every way of cleaning up goes this deep.

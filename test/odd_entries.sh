@@ -1,5 +1,6 @@
 #!/bin/sh
-# Tries the built program on names and kinds of entry that a fake disk might treat differently.
+# Tries the built program on names and kinds of entry that a fake disk might treat differently,
+# and on an output that's full.
 set -eu
 export LC_ALL=C
 
