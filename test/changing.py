@@ -1,13 +1,11 @@
 #!/usr/bin/env python3
 """Lists trees while entries in them are made, grown, moved and removed."""
 import contextlib
-import itertools
 import os
 import random
 import shutil
-import subprocess
 import threading
-from common import PROGRAM, entries, make_file, run
+from common import make_file, run
 
 steady = set()
 for folder in range(20):
@@ -48,23 +46,3 @@ for by in ["name", "age", "size"]:
         shifted_runs += code
 stop.set()
 assert shifted_runs > 0
-
-# An order arrives for each line that's read, in a folder that isn't the last.
-os.makedirs("sale/orders")
-os.makedirs("sale/users")
-make_file("sale/users/ann", 1)
-orders = (f"sale/orders/{number:09}" for number in itertools.count())
-for by in ["name", "size"]:
-    for path in itertools.islice(orders, 20_000):
-        make_file(path)
-    files = {path for path, _, _ in entries("sale") if os.path.isfile(path)}
-    listed = set()
-    command = [PROGRAM, "sale", "--by", by, "--memory", "2M", "--quiet"]
-    with subprocess.Popen(command, stdout=subprocess.PIPE, stderr=subprocess.DEVNULL) as program:
-        for line in program.stdout:
-            listed.add(sort_key(line[:-1])[1])
-            make_file(next(orders))
-            assert len(listed) < 4 * len(files), "the listing doesn't end"
-    assert program.returncode == 1 and files <= listed
-    shutil.rmtree("sale/orders")
-    os.mkdir("sale/orders")

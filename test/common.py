@@ -3,6 +3,7 @@ import contextlib
 import os
 import select
 import subprocess
+import tempfile
 import time
 
 PROGRAM = os.environ["PROGRAM"]
@@ -22,6 +23,23 @@ def run(top, by, memory_mb, reverse=False, raw=True, wrapper=(), more=()):
     print(top, *options, f"peaked at {peak_kb} KB")
     assert int(peak_kb) <= memory_mb * 1024
     return done.returncode, done.stdout.split(b"\0" if raw else b"\n")[:-1], notes
+
+
+def run_changing(top, by, change, reverse=False, wrapper=(), more=()):
+    """Lists top quietly at 2M, and calls `change` after each line, with how many have been read.
+
+    The program waits for its reader, so it's never more than a pipe and its own buffer ahead of a
+    change. Returns the exit code, lines and notes.
+    """
+    options = ["--by", by, "--memory", "2M", "--quiet"] + ["-r"] * reverse
+    command, lines = [*wrapper, PROGRAM, top, *options, *more], []
+    with tempfile.TemporaryFile() as notes:
+        with subprocess.Popen(command, stdout=subprocess.PIPE, stderr=notes) as program:
+            for line in program.stdout:
+                lines.append(line[:-1])
+                change(len(lines))
+        notes.seek(0)
+        return program.returncode, lines, notes.read().decode().splitlines()
 
 
 def watch(arguments, on_lines=lambda count: None):
@@ -82,6 +100,10 @@ def full_sort(found, by, reverse=False):
         return [b"%d\t%s" % row for row in rows]
     rows = sorted(((nanos, path) for path, _, nanos in found), reverse=reverse)
     return [b"%s\t%s" % (time_text(nanos), path) for nanos, path in rows]
+
+
+def path_of(line):
+    return line.rpartition(b"\t")[2]
 
 
 def time_text(nanos):

@@ -1,10 +1,35 @@
 #!/usr/bin/env python3
-"""Keeps giving the program new entries that look like old ones, as fast as its lines are read."""
+"""Keeps giving the program new entries as fast as its lines are read, and expects it to end."""
 import os
-import subprocess
-import tempfile
 import time
-from common import PROGRAM, UNPRIVILEGED
+from common import UNPRIVILEGED, entries, make_file, path_of, run_changing
+
+
+def run_flooded(top, by, flood, most_lines, wrapper=()):
+    def change(count):
+        assert count <= most_lines, "the listing doesn't end"
+        flood(count)
+
+    code, lines, notes = run_changing(top, by, change, wrapper=wrapper)
+    print(top, "by", by, "ended after", len(lines), "lines")
+    assert code == 1, notes
+    return lines, notes
+
+
+def expect_none_lost(top, by):
+    """An ordinary flood: an order arrives for each line that's read, in a folder that isn't the last."""
+    os.makedirs(f"{top}/orders")
+    os.makedirs(f"{top}/users")
+    make_file(f"{top}/users/ann", 1)
+    for number in range(20_000):
+        make_file(f"{top}/orders/{number:09}")
+    files = {path for path, _, _ in entries(top) if os.path.isfile(path)}
+
+    def add_order(count):
+        make_file(f"{top}/orders/{20_000 + count:09}")
+
+    lines, _ = run_flooded(top, by, add_order, most_lines=4 * len(files) - 1)
+    assert files <= {path_of(line) for line in lines}
 
 
 def make_tree(top, crowd):
@@ -14,18 +39,11 @@ def make_tree(top, crowd):
             os.mknod(f"{top}/{folder}/{number:09}")
 
 
-def expect_end(command, on_line):
-    with tempfile.TemporaryFile() as notes:
-        with subprocess.Popen(command, stdout=subprocess.PIPE, stderr=notes) as program:
-            users = 0
-            for count, line in enumerate(program.stdout, 1):
-                assert count <= 200_000, "the listing doesn't end"
-                users += b"/users/" in line
-                on_line(count)
-        notes.seek(0)
-        told = notes.read().decode()
-    print(*command[-5:], "ended after", count, "lines")
-    assert users == 500 and program.returncode == 1, told
+def expect_giving_up(top, by, flood, wrapper=()):
+    """The flood's entries look like old ones, so some are given up, but none of those behind them."""
+    lines, notes = run_flooded(top, by, flood, most_lines=200_000, wrapper=wrapper)
+    told = "\n".join(notes)
+    assert sum(b"/users/" in line for line in lines) == 500, told
     assert "it gave up the entries from" in told and "may have shifted" in told, told
 
 
@@ -36,12 +54,13 @@ def rename_queue(top, count):
 
 
 for by in ["name", "size"]:
+    expect_none_lost(f"sale-{by}", by)
+
     make_tree(by, "queue-000000")
-    expect_end([PROGRAM, by, "-qm", "2M", "--by", by], lambda count: rename_queue(by, count))
+    expect_giving_up(by, by, lambda count: rename_queue(by, count))
 
 # Only root can add files to a folder that the program, as the same user, can't search.
 if UNPRIVILEGED:
     make_tree("t", "orders")
     os.chmod("t/orders", 0o644)
-    command = [*UNPRIVILEGED, PROGRAM, "t", "-qm", "2M", "--by", "name"]
-    expect_end(command, lambda count: os.mknod(f"t/orders/{30_000 + count:09}"))
+    expect_giving_up("t", "name", lambda count: os.mknod(f"t/orders/{30_000 + count:09}"), UNPRIVILEGED)

@@ -8,9 +8,7 @@ import os
 import random
 import re
 import shutil
-import subprocess
-import tempfile
-from common import PROGRAM, entries, full_sort, make_file
+from common import entries, full_sort, make_file, path_of, run_changing
 
 SHIFT = re.compile(
     r"noroom: lines? ([\d,]+)(?: to ([\d,]+))? may have shifted"
@@ -27,7 +25,7 @@ def make_random_file(folder):
 
 def change_tree(lines):
     """Makes each kind of change once, anywhere in the order, and also at both of its ends."""
-    paths = [line.rpartition(b"\t")[2].decode() for line in lines]
+    paths = [path_of(line).decode() for line in lines]
     files = [path for path in paths if "/order-" in path]
     removed, grown, touched, renamed = random.sample(files[1:-1], 4)
     for path in [files[0], removed, files[-1]]:
@@ -44,15 +42,11 @@ def change_tree(lines):
 
 def list_with_change(by, reverse, lines_first, change, slash=False):
     """Calls `change` after reading so many lines. Returns the exit code, lines and notes."""
-    command = [PROGRAM, "shop", "--by", by, "--memory", "2M", "--quiet"] + ["-r"] * reverse
-    command += ["--slash"] * slash
-    with tempfile.TemporaryFile() as notes:
-        with subprocess.Popen(command, stdout=subprocess.PIPE, stderr=notes) as program:
-            lines = [program.stdout.readline() for _ in range(lines_first)]
+    def change_once(count):
+        if count == lines_first:
             change()
-            lines += program.stdout.readlines()
-        notes.seek(0)
-        return program.returncode, [line[:-1] for line in lines], notes.read().decode().splitlines()
+
+    return run_changing("shop", by, change_once, reverse, more=["--slash"] * slash)
 
 
 def place_of(line):
