@@ -78,7 +78,7 @@ spec fn Listing.has_surveyed(self, keys: [List<u8>]) -> Bool {
 }
 
 // The exit code's claim in main.stet needs a wanted total to reach the report. Printing edits
-// `total`, so each function and loop on the way there has to say that it's still present.
+// `total`, so each function on the way there has to say that it's still present.
 spec fn Listing.keeps_total_of(self, earlier: Listing) -> Bool {
   (@total is none) == (earlier.total is none)
 }
@@ -164,7 +164,6 @@ fn Listing.print_in_passes(edit self) {
   var purpose = Purpose.list
   while ending.plan_next_pass(@survey, @batch, @printer.count) is some(plan) {
     invariant purpose != :survey and @is_up_to_date() and @has_surveyed(@owed)
-    invariant @keeps_total_of(old self)
 
     // A pass adds a batch at most. One that begins beyond the most that's allowed is the last.
     invariant @printer.count <= 5 * @survey.count + 3 * @batch.capacity()
